@@ -1,0 +1,1 @@
+# The program uses only Python's standard library.

@@ -1,0 +1,58 @@
+fn read(contents: [u8]) -> List<Text> {
+  ranges = parse("f", contents) catch e { return e.lines.map(bad => "{bad.line} {bad.reason}") }
+  ranges.map(range => dashed(range.span))
+}
+
+test "prefixes, masks, single addresses and dashed ranges are read" {
+  expect read("10.0.0.0/24\n10.0.0.0/255.255.255.0")
+    == ["10.0.0.0-10.0.0.255", "10.0.0.0-10.0.0.255"]
+  expect read("192.0.2.7\n2001:DB8:0::1") == ["192.0.2.7", "2001:db8::1"]
+  expect read("10.0.0.5 - 10.0.1.9\n::1-::1") == ["10.0.0.5-10.0.1.9", "::1"]
+  expect read("0.0.0.0/0\n::/0")
+    == ["0.0.0.0-255.255.255.255", "::-ffff:ffff:ffff:ffff:ffff:ffff:ffff:ffff"]
+}
+
+test "a prefix with stray host bits is refused, and so is each other bad line" {
+  expect read("10.0.0.1/24\n10.0.0.0/24\n\n2001:db8::1/64") == [
+    "f:1: 10.0.0.1/24 has stray host bits (its network is 10.0.0.0/24)",
+    "f:4: 2001:db8::1/64 has stray host bits (its network is 2001:db8::/64)",
+  ]
+}
+
+test "a range that can't be meant as it's written is refused" {
+  expect read("10.0.0.9-10.0.0.5") == ["f:1: 10.0.0.9-10.0.0.5 ends before it starts"]
+  expect read("10.0.0.9-::1") == ["f:1: 10.0.0.9-::1 mixes IPv4 and IPv6"]
+  expect read("fe80::%eth0/64")
+    == ["f:1: fe80::%eth0/64 has a zone, which an allowlist can't express"]
+}
+
+test "other text is refused" {
+  text = each(
+    "10",
+    "10.0.0.0/33",
+    "010.0.0.1",
+    "10.0.0.1 10.0.0.2",
+    "example.com",
+    "-",
+    "::1-::2-::3",
+    "::/",
+  )
+  expect read(text) == ["f:1: {text} isn't an address, a prefix or a range"]
+}
+
+test "comments, blank lines and any kind of line end hide no range" {
+  end = each("\n", "\r\n", "\r")
+  expect read("\u{feff}# office{end}{end} ::1\t# desk{end}::2") == ["::1", "::2"]
+  expect read("# office{end}{end}x") == ["f:3: x isn't an address, a prefix or a range"]
+  expect read(concat(["::1 # caf", [0xe9], end, "::2"])) == ["::1", "::2"]
+}
+
+test "Python reads back any address that's printed" (address: addr.Addr) {
+  expect parse("f", "{address}").map(range => range.span.start) == [prefixes.position_of(address)]
+}
+
+test "damaged input is read or refused, without a panic" (position: u8, new_byte: u8) {
+  var contents = copy "10.0.0.0/24 # a\n2001:db8::/32\n10.0.0.5-10.0.0.9\n".bytes
+  contents[Int(position) % contents.size] = new_byte
+  expect not read(contents).is_empty()
+}
