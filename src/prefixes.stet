@@ -71,6 +71,22 @@ pub fn Prefix.halves(self) -> (Prefix, Prefix) {
   (Prefix { ..self, host_bits }, Prefix { family: @family, start: middle, host_bits })
 }
 
+// Returns the smallest prefix that holds `span`.
+pub fn Prefix.narrowed_to(self, span: Span) -> Prefix {
+  require @span().contains(span)
+  claim @span().contains(result.span()) and result.span().contains(span)
+  claim if result.host_bits > 0 { span.start < result.halves().1.start < span.end }
+
+  var prefix = self
+  while prefix.host_bits > 0 {
+    (lower, upper) = prefix.halves()
+    if span.start < upper.start < span.end { break }
+    prefix = if span.start < upper.start { lower } else { upper }
+  }
+
+  prefix
+}
+
 pub Prefix is Shown {
   fn text(self) -> Text { "{address_at(@start)}/{@family.bits - @host_bits}" }
 }

@@ -87,6 +87,21 @@ pub fn AddressSet.overlaps(self, span: Span) -> Bool {
   true
 }
 
+// Returns the run from the set's first address in `span` to its last.
+pub fn AddressSet.extent_in(self, span: Span) -> Span {
+  require @overlaps(span)
+  claim span.contains(result) and @has(result.start.value()) and @has(result.end.value() - 1)
+  claim every address in span.start.value()..span.end.value() {
+    if @has(address) { result.has(address) }
+  }
+
+  touching = @touching(span)
+  Span {
+    start: max(span.start, touching[0].start),
+    end: min(span.end, touching[touching.size - 1].end),
+  }
+}
+
 // Returns the parts of `span` that aren't in the set, in order.
 pub fn AddressSet.gaps_in(self, span: Span) -> List<Span> {
   claim are_apart(result) and every gap in result { span.contains(gap) }
