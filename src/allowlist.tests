@@ -1,0 +1,107 @@
+import ./helpers { policy_of, spans_of }
+import ./spans { Span }
+
+fn summary(wanted: Str, limit: Size, forbidden: Str = "") -> Text {
+  list = squeeze(policy_of(wanted, forbidden), limit)
+  entries = list.entries.map(entry => "{entry.prefix}+{entry.extra.digits()}").join(" ")
+  "{entries} = {list.extra.digits()}, saves {list.saving.digits()}"
+}
+
+test "the cheapest merger is made first" {
+  wanted = "10.0.0.0/24 10.0.2.0/24 10.0.8.0 10.0.8.3"
+  expect summary(wanted, 3) == "10.0.0.0/24+0 10.0.2.0/24+0 10.0.8.0/30+2 = 2, saves 2"
+  expect summary(wanted, 2) == "10.0.0.0/22+512 10.0.8.0/30+2 = 514, saves 512"
+  expect summary(wanted, 1) == "10.0.0.0/20+3582 = 3582, saves 3068"
+}
+
+test "a cheap merger is passed over if it would let in a forbidden address" {
+  wanted = "10.0.0.0/24 10.0.2.0/24 10.0.8.0 10.0.8.3"
+  expect summary(wanted, 3, "10.0.8.1")
+    == "10.0.0.0/22+512 10.0.8.0/32+0 10.0.8.3/32+0 = 512, saves 512"
+  expect summary(wanted, 2, "10.0.8.1") fails LimitTooSmall { smallest: 3 }
+}
+
+test "an entry that would save nothing isn't spent" {
+  corners = "10.0.0.0 10.0.0.127 10.0.0.128 10.0.0.255"
+  expect summary(corners, 1) == "10.0.0.0/24+252 = 252, saves 0"
+  expect summary(corners, 2) == "10.0.0.0/24+252 = 252, saves 126"
+}
+
+test "a generous limit gives the wanted addresses alone" {
+  expect summary("10.0.0.1-10.0.0.3 10.0.0.2", each(2, 3, 1 << 56))
+    == "10.0.0.1/32+0 10.0.0.2/31+0 = 0, saves 0"
+}
+
+test "nothing wanted needs no entries" {
+  expect summary("", 0) == " = 0, saves 0"
+  expect summary("::1", 0) fails LimitTooSmall { smallest: 1 }
+}
+
+test "the count is exact past 2^128" {
+  ends = "0.0.0.0 255.255.255.255 :: ffff:ffff:ffff:ffff:ffff:ffff:ffff:ffff"
+  expect summary(ends, 2)
+    == "0.0.0.0/0+4294967294 ::/0+340282366920938463463374607431768211454"
+      + " = 340282366920938463463374607436063178748, saves 340282366920938463463374607431768211454"
+  expect summary(ends, 1) fails LimitTooSmall { smallest: 2 }
+}
+
+// The model knows nothing of the tree. It tries every list of prefixes in a world of 16 addresses.
+type Mark = neither | wanted | forbidden
+
+// Returns the fewest extra addresses with which `limit` entries cover the world from `at` on.
+fn least_extra(world: [Mark], at: Size, limit: Int) -> Int? {
+  if at == world.size { return 0 }
+
+  var costs = List<Int>()
+  if world[at] != :wanted and least_extra(world, at + 1, limit) is some(rest) { costs.push(rest) }
+  for size in [1, 2, 4, 8, 16] {
+    if limit == 0 or at % size != 0 or world[at..at + size].has(:forbidden) { continue }
+    if least_extra(world, at + size, limit - 1) is some(rest) {
+      costs.push(world[at..at + size].count(mark => mark == :neither) + rest)
+    }
+  }
+
+  costs.min()
+}
+
+fn wide_of(number: Int) -> Wide { Wide { low: u64(number) } }
+
+fn marked(world: [Mark], mark: Mark, origin: Wide) -> List<Span> {
+  var found = List<Span>()
+  for at, each_mark in world {
+    start = origin.plus(wide_of(at))
+    if each_mark == mark { found.push(Span { start, end: start.plus(wide.one) }) }
+  }
+
+  found
+}
+
+test "agrees with trying every list" (world: [Mark; 16]) {
+  origin = spans_of(each("0.0.0.0", "255.255.255.240", "::", "1::ffff:ffff:ffff:fff0"))[0].start
+  policy = Policy.of(marked(world, :wanted, origin), marked(world, :forbidden, origin))
+
+  var smallest: Size = 0
+  while least_extra(world, 0, smallest) is none { smallest += 1 }
+  for limit in 0..smallest {
+    expect squeeze(policy, limit) fails LimitTooSmall { smallest }
+  }
+
+  for limit in smallest..10 {
+    list = squeeze(policy, limit)
+    least = least_extra(world, 0, limit) else panic("the limit is large enough")
+    next = least_extra(world, 0, limit + 1) else panic("the limit is large enough")
+    expect list.entries.size <= limit
+    expect (list.extra, list.saving) == (wide_of(least), wide_of(least - next))
+
+    var covered = List<Mark>()
+    for entry in list.entries {
+      span = entry.prefix.span()
+      marks = world[Int(span.start.minus(origin).low)..Int(span.end.minus(origin).low)]
+      expect entry.extra == wide_of(marks.count(mark => mark == :neither))
+      covered.extend(marks)
+    }
+
+    expect covered.count(mark => mark == :wanted) == world.count(mark => mark == :wanted)
+    expect covered.count(mark => mark == :neither) == least and not covered.has(:forbidden)
+  }
+}
