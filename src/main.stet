@@ -15,6 +15,7 @@ data Options {
   wanted: Files,           // a file with an address, a prefix or FIRST-LAST on each line
   limit: Size,             // the most entries that the list may have
   forbid: List<cli.File>,  // a file of ranges that must stay out
+  show_extra: Bool,        // list the extra addresses under each entry, as well as counting them
 }
 
 type Files = List<cli.File> where it.size > 0
@@ -76,7 +77,7 @@ fn run(options: Options) {
     )
   }
 
-  io.write_stdout(report.render(list, options.limit)) catch e {
+  io.write_stdout(report.render(list, options.limit, policy.wanted, options.show_extra)) catch e {
     fail failure(:lost_output, "the list is incomplete: {e}")
   }
 }

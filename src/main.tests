@@ -34,6 +34,22 @@ test "prints the list, each entry's extra addresses and what one more would save
   })
 }
 
+test "--show-extra lists the extra addresses under each entry" with scenarios {
+  expected = """
+    10.0.0.0/22         # 512 extra addresses
+    #   10.0.1.0-10.0.1.255
+    #   10.0.3.0-10.0.3.255
+    10.0.8.0/30         # 1 extra address
+    #   10.0.8.1
+    # 2 entries (limit 2), 513 extra addresses in all.
+    # One more entry would save 512 extra addresses.
+
+    """
+  with_tool(() => {
+    expect run_command("offices hosts -n 2 --show-extra") == CommandResult { stdout: expected }
+  })
+}
+
 test "an empty file gives an empty list" with scenarios {
   expected = """
     # 0 entries (limit 5), 0 extra addresses in all.
