@@ -1,7 +1,7 @@
 // Squeezes what's wanted into a limited number of entries.
-import ./policy { Policy }
+import ./policy { Candidate, Entry, Policy }
 import ./search { Table }
-import ./tree { Entry, Tree }
+import ./tree { Tree }
 import ./wide { Wide }
 
 pub data Allowlist {
@@ -13,8 +13,22 @@ pub data Allowlist {
 pub data LimitTooSmall { smallest: Size }
 
 pub fn squeeze(policy: Policy, limit: Size) -> Allowlist {
+  // A refusal gives the smallest limit that works, which is above the one that was asked for.
+  claim if fails LimitTooSmall { smallest } {
+    limit < smallest
+      and (any other: Candidate {
+        policy.is_kept_by(other.entries) and other.entries.size == smallest
+      })
+      and (every other: Candidate {
+        if policy.is_kept_by(other.entries) { other.entries.size >= smallest }
+      })
+  }
+
   tree = Tree.of(policy) else return Allowlist { entries: [], extra: wide.zero, saving: wide.zero }
-  if limit < tree.fewest { fail LimitTooSmall { smallest: tree.fewest } }
+  if limit < tree.fewest {
+    proof tree.fewest_is_smallest(policy)
+    fail LimitTooSmall { smallest: tree.fewest }
+  }
 
   budget = min(limit, tree.most)
   next_budget = min(limit + 1, tree.most)

@@ -1,4 +1,5 @@
 // What the user asks for, and the terms in which the claims judge a list of entries.
+import ./prefixes { Family, Prefix }
 import ./spans { Address, AddressSet, Span }
 import ./wide { Wide }
 
@@ -6,11 +7,48 @@ pub type Policy { pub readonly wanted: AddressSet, pub readonly forbidden: Addre
   claim every address: Address {
     not (@wanted.has(address.number) and @forbidden.has(address.number))
   }
+  claim every address: Address {
+    if @wanted.has(address.number) {
+      Family.v4.has(address.number) or Family.v6.has(address.number)
+    }
+  }
+
+// `extra` counts the prefix's addresses that aren't wanted.
+pub data Entry { prefix: Prefix, extra: Wide }
+
+// Any list at all, however it was made. Claims compare the program's answer with each of these.
+pub spec data Candidate { entries: List<Entry> }
+
+pub spec fn covers(entries: [Entry], address: Int) -> Bool {
+  any entry in entries { entry.prefix.has(address) }
+}
+
+// The entries cover every wanted address and no forbidden one. Their `extra` fields play no part.
+pub spec fn Policy.is_kept_by(self, entries: [Entry]) -> Bool {
+  every address: Address {
+    (if @wanted.has(address.number) { covers(entries, address.number) })
+      and (if @forbidden.has(address.number) { not covers(entries, address.number) })
+  }
+}
+
+pub spec fn Policy.forbids(self, span: Span) -> Bool {
+  any address in span.start.value()..span.end.value() { @forbidden.has(address) }
+}
+
+// The entry has no forbidden address, and its count is exact.
+pub spec fn Policy.allows(self, entry: Entry) -> Bool {
+  addresses = range_list(entry.prefix.start.value(), entry.prefix.end())
+  entry.extra.value() == addresses.count(address => not @wanted.has(address))
+    and every address in entry.prefix.start.value()..entry.prefix.end() {
+      not @forbidden.has(address)
+    }
+}
 
 // This address is both wanted and forbidden, so no list would do.
 pub data Conflict { address: Wide }
 
 pub fn Policy.of(wanted: [Span], forbidden: [Span]) -> Policy {
+  require wanted.all(span => Family.v4.span().contains(span) or Family.v6.span().contains(span))
   claim if succeeds {
     every address: Address {
       result.wanted.has(address.number) == spans.is_listed(wanted, address.number)

@@ -17,6 +17,12 @@ pub spec fn Family.has(self, address: Int) -> Bool {
   @start.value() <= address < @start.value() + (1 << @bits)
 }
 
+pub fn Family.span(self) -> Span {
+  claim result.start == @start and result.end.value() == @start.value() + (1 << @bits)
+
+  Span { start: @start, end: @start.plus(wide.power_of_two(@bits)) }
+}
+
 pub fn position_of(address: addr.Addr) -> Wide {
   match address {
     :v4(number) => Family.v4.start.plus(Wide { low: number })
@@ -47,6 +53,49 @@ pub type Prefix {
 
 pub spec fn Prefix.has(self, address: Int) -> Bool {
   @start.value() <= address < @start.value() + (1 << @host_bits)
+}
+
+pub spec fn Prefix.end(self) -> Int { @start.value() + (1 << @host_bits) }
+
+pub spec fn Prefix.meets(self, span: Span) -> Bool {
+  @start.value() < span.end.value() and span.start.value() < @end()
+}
+
+pub spec fn Prefix.holds(self, span: Span) -> Bool {
+  @start.value() <= span.start.value() and span.end.value() <= @end()
+}
+
+// Two prefixes never overlap in part.
+pub proof fn are_nested_or_apart(a: Prefix, b: Prefix) {
+  claim a.end() <= b.start.value()
+    or b.end() <= a.start.value()
+    or a.start.value() <= b.start.value() and b.end() <= a.end()
+    or b.start.value() <= a.start.value() and a.end() <= b.end()
+
+  if a.host_bits <= b.host_bits {
+    smaller_is_inside_or_apart(a, b)
+  } else {
+    smaller_is_inside_or_apart(b, a)
+  }
+}
+
+proof fn smaller_is_inside_or_apart(small: Prefix, large: Prefix) {
+  require small.host_bits <= large.host_bits
+  claim small.end() <= large.start.value()
+    or large.end() <= small.start.value()
+    or large.start.value() <= small.start.value() and small.end() <= large.end()
+
+  // Both ends of the large prefix are multiples of the small one's size.
+  size = 1 << small.host_bits
+  ratio = 1 << (large.host_bits - small.host_bits)
+  index = small.start.value() / size
+  first = large.start.value() / (1 << large.host_bits) * ratio
+  shift_of_sum(small.host_bits, large.host_bits - small.host_bits)
+  prove small.start.value() == index * size
+  prove large.start.value() == first * size
+  prove large.end() == (first + ratio) * size
+  scaling_keeps_order(index, first, size)
+  scaling_keeps_order(index, first + ratio, size)
 }
 
 // Returns 0.0.0.0/0 or ::/0.

@@ -4,7 +4,8 @@
 // Taking the best merger at each step wouldn't do, since one more entry may save nothing where two
 // would save a lot. So each node gets a table of its least cost for each budget, made from its
 // children's. For n leaves and a budget of k, that takes about n * min(k, n - k) steps.
-import ./tree { Entry, Tree }
+import ./policy { Entry }
+import ./tree { Tree }
 import ./wide { Wide }
 
 // `costs[i]` is the fewest extra addresses that `low + i` entries can leave.

@@ -153,6 +153,13 @@ pub fn AddressSet.count_missing(self, span: Span) -> Wide {
   count
 }
 
+pub proof fn AddressSet.has_all_if_none_is_missing(self, span: Span) {
+  require @missing_from(span) == 0
+  claim every address in span.start.value()..span.end.value() { @has(address) } by {
+    prove span.addresses()[address - span.start.value()] == address
+  }
+}
+
 spec fn total_size(spans: [Span]) -> Int {
   spans.sum(span => span.end.value() - span.start.value())
 }

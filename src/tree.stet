@@ -2,48 +2,142 @@
 //
 // Its leaves are the largest prefixes that are wanted in full. Every other node is the smallest
 // prefix that holds both of its children, since a larger one could only let in more.
-import ./policy { Policy }
+import ./policy { Candidate, Entry, Policy, covers }
 import ./prefixes { Family, Prefix }
-import ./spans { AddressSet, Span }
-import ./wide { Wide }
+import ./spans { Address, Span }
+import ./wide
 
-// `extra` counts the prefix's addresses that aren't wanted.
-pub data Entry { prefix: Prefix, extra: Wide }
+part proofs/tree
 
-pub data Tree {
-  merged: Entry?,        // This one entry covers the tree. It's none if it would be forbidden.
-  children: List<Tree>,  // There are none or two, in order of address.
-  fewest: Size,          // No fewer entries can cover the tree.
-  most: Size,            // This many entries cover it with no extra addresses.
+pub type Tree {
+  pub readonly span: ProofOnly<Span>,
+  pub readonly merged: Entry?,  // This one entry covers the tree. It's none if it's ruled out.
+  pub readonly children: List<Tree>,  // There are none or two, in order of address.
+  pub readonly fewest: Size,  // No fewer entries can cover the tree.
+  pub readonly most: Size,  // This many entries cover it with no extra addresses.
+}
+  claim 1 <= @fewest <= @most
+  claim if @merged is some(entry) {
+    entry.prefix.start == @span.start and entry.prefix.end() == @span.end.value() and @fewest == 1
+  }
+  claim if @children is [left, right] {
+    are_inside(@span, left.span, right.span)
+      and @most == left.most + right.most
+      and (@merged is not none or @fewest == left.fewest + right.fewest)
+  } else {
+    @children.size == 0 and @most == 1 and @merged is some(entry) and entry.extra == wide.zero
+  }
+
+pub spec fn are_inside(span: Span, left: Span, right: Span) -> Bool {
+  span.start.value() <= left.start.value()
+    and left.end.value() <= right.start.value()
+    and right.end.value() <= span.end.value()
+}
+
+// The tree is right about this policy, within its own span.
+pub spec fn Tree.fits(self, policy: Policy) -> Bool {
+  (if @merged is some(entry) { policy.allows(entry) })
+    and if @children is [left, right] {
+      left.fits(policy)
+        and right.fits(policy)
+        and divides(policy, @span, @merged, left.span, right.span)
+    } else {
+      policy.wanted.has(@span.start.value())
+    }
+}
+
+// The two sides have all that's wanted in `span`. A prefix that reaches into both is forbidden, or
+// else is no better than `merged`.
+pub spec fn divides(policy: Policy, span: Span, merged: Entry?, left: Span, right: Span) -> Bool {
+  (every address: Address {
+    if span.has(address.number) and policy.wanted.has(address.number) {
+      left.has(address.number) or right.has(address.number)
+    }
+  })
+    and every prefix: Prefix {
+      if prefix.meets(left) and prefix.meets(right) {
+        prefix.holds(span) and (merged is not none or policy.forbids(span))
+      }
+    }
+}
+
+pub spec fn Tree.is_for(self, policy: Policy) -> Bool {
+  @fits(policy) and every address: Address {
+    if policy.wanted.has(address.number) { @span.has(address.number) }
+  }
 }
 
 // Returns none if nothing is wanted.
 pub fn Tree.of(policy: Policy) -> Tree? {
+  claim match result {
+    some(tree) => tree.is_for(policy)
+    none => every address: Address { not policy.wanted.has(address.number) }
+  }
+
   v4 = grow_family(policy, :v4) else return grow_family(policy, :v6)
   v6 = grow_family(policy, :v6) else return v4
-  fork(none, v4, v6)  // No prefix covers both families.
+
+  // No prefix covers both families.
+  fork(proof_only(Span { start: v4.span.start, end: v6.span.end }), none, v4, v6)
+}
+
+spec fn Tree.is_for_part(self, policy: Policy, part: Span) -> Bool {
+  @fits(policy)
+    and part.start.value() <= @span.start.value()
+    and @span.end.value() <= part.end.value()
+    and every address: Address {
+      if part.has(address.number) and policy.wanted.has(address.number) {
+        @span.has(address.number)
+      }
+    }
 }
 
 fn grow_family(policy: Policy, family: Family) -> Tree? {
+  claim match result {
+    some(tree) => tree.is_for_part(policy, family.span())
+    none => every address: Address {
+      not (family.has(address.number) and policy.wanted.has(address.number))
+    }
+  }
+
   whole = Prefix.whole(family)
   if policy.wanted.overlaps(whole.span()) { grow(policy, whole) } else { none }
 }
 
 // Returns the tree for the wanted addresses in `within`, which has to have some.
 fn grow(policy: Policy, within: Prefix) -> Tree {
+  claim result.is_for_part(policy, within.span())
+
   prefix = within.narrowed_to(policy.wanted.extent_in(within.span()))
-  entry = Entry { prefix, extra: policy.wanted.count_missing(prefix.span()) }
+  span = prefix.span()
+  entry = Entry { prefix, extra: policy.wanted.count_missing(span) }
   if entry.extra == wide.zero {
-    return Tree { merged: entry, children: [], fewest: 1, most: 1 }
+    proof policy.wanted.has_all_if_none_is_missing(span)
+    return Tree { span: proof_only(span), merged: entry, children: [], fewest: 1, most: 1 }
   }
 
   (lower, upper) = prefix.halves()
-  merged = if policy.forbidden.overlaps(prefix.span()) { none } else { some(entry) }
-  fork(merged, grow(policy, lower), grow(policy, upper))
+  merged = if policy.forbidden.overlaps(span) { none } else { some(entry) }
+  left = grow(policy, lower)
+  right = grow(policy, upper)
+  prove every other: Prefix {
+    if other.meets(left.span) and other.meets(right.span) { other.holds(span) }
+  } by {
+    prefixes.are_nested_or_apart(other, lower)
+    prefixes.are_nested_or_apart(other, upper)
+  }
+
+  prove divides(policy, span, merged, left.span, right.span)
+  fork(proof_only(span), merged, left, right)
 }
 
-fn fork(merged: Entry?, take left: Tree, take right: Tree) -> Tree {
+inline fn fork(span: ProofOnly<Span>, merged: Entry?, take left: Tree, take right: Tree) -> Tree {
+  proved require are_inside(span, left.span, right.span)
+  proved require if merged is some(entry) {
+    entry.prefix.start == span.start and entry.prefix.end() == span.end.value()
+  }
+
   fewest = if merged is none { left.fewest + right.fewest } else { 1 }
   most = left.most + right.most
-  Tree { merged, children: [left, right], fewest, most }
+  Tree { span, merged, children: [left, right], fewest, most }
 }

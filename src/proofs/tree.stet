@@ -1,0 +1,111 @@
+// Why a tree's `fewest` is the smallest limit that works.
+part of tree
+
+// Counts the entries that have an address in `span`.
+pub spec fn spent_on(entries: [Entry], span: Span) -> Int {
+  entries.count(entry => entry.prefix.meets(span))
+}
+
+pub spec fn has_one_over(entries: [Entry], span: Span) -> Bool {
+  any entry in entries { entry.prefix.holds(span) }
+}
+
+// A list either covers a fork with one entry, or spends separate entries on its two sides.
+pub proof fn Tree.is_merged_or_split(self, policy: Policy, list: [Entry]) {
+  require @fits(policy) and policy.is_kept_by(list) and @children.size == 2
+  claim (@merged is not none and has_one_over(list, @span))
+    or spent_on(list, @children[0].span) + spent_on(list, @children[1].span)
+      <= spent_on(list, @span)
+
+  left = @children[0].span
+  right = @children[1].span
+  if list.first_where(entry => entry.prefix.meets(left) and entry.prefix.meets(right))
+      is some(entry) {
+    prove entry.prefix.holds(@span)
+    prove every address in @span.start.value()..@span.end.value() {
+      not policy.forbidden.has(address)
+    } by {
+      prove covers(list, Address { number: address }.number)
+    }
+  } else {
+    spending_splits(list, @span, left, right)
+  }
+}
+
+proof fn spending_splits(list: [Entry], span: Span, left: Span, right: Span) {
+  require are_inside(span, left, right)
+  require every entry in list { not (entry.prefix.meets(left) and entry.prefix.meets(right)) }
+  claim spent_on(list, left) + spent_on(list, right) <= spent_on(list, span)
+}
+
+pub proof fn Tree.needs_fewest(self, policy: Policy, list: [Entry]) {
+  require @fits(policy) and policy.is_kept_by(list)
+  claim spent_on(list, @span) >= @fewest
+
+  if @children is [left, right] {
+    left.needs_fewest(policy, list)
+    right.needs_fewest(policy, list)
+    @is_merged_or_split(policy, list)
+  } else {
+    prove covers(list, Address { number: @span.start.value() }.number)
+  }
+}
+
+// Merges wherever that's allowed.
+spec fn Tree.coarsest(self) -> [Entry] {
+  claim result.size == @fewest
+
+  if @merged is some(entry) { [entry] } else { @children[0].coarsest() + @children[1].coarsest() }
+}
+
+proof fn Tree.coarsest_is_enough(self, policy: Policy, address: Int) {
+  require @fits(policy)
+  claim if @span.has(address) and policy.wanted.has(address) { covers(@coarsest(), address) }
+  claim if policy.forbidden.has(address) { not covers(@coarsest(), address) }
+
+  if @merged is none {
+    left = @children[0]
+    right = @children[1]
+    left.coarsest_is_enough(policy, address)
+    right.coarsest_is_enough(policy, address)
+    prove divides(policy, @span, @merged, left.span, right.span)
+    prove if @span.has(address) and policy.wanted.has(Address { number: address }.number) {
+      left.span.has(address) or right.span.has(address)
+    }
+
+    covers_joined(left.coarsest(), right.coarsest(), address)
+  }
+}
+
+pub proof fn Tree.fewest_is_smallest(self, policy: Policy) {
+  require @is_for(policy)
+  claim any other: Candidate {
+    policy.is_kept_by(other.entries) and other.entries.size == @fewest
+  }
+
+  claim every other: Candidate {
+    if policy.is_kept_by(other.entries) { other.entries.size >= @fewest }
+  } by {
+    @needs_fewest(policy, other.entries)
+  }
+
+  prove every address: Address {
+    (if policy.wanted.has(address.number) { covers(@coarsest(), address.number) })
+      and (if policy.forbidden.has(address.number) { not covers(@coarsest(), address.number) })
+  } by {
+    @coarsest_is_enough(policy, address.number)
+  }
+
+  is_a_witness(policy, Candidate { entries: @coarsest() }, @fewest)
+}
+
+proof fn is_a_witness(policy: Policy, list: Candidate, size: Int) {
+  require policy.is_kept_by(list.entries) and list.entries.size == size
+  claim any other: Candidate {
+    policy.is_kept_by(other.entries) and other.entries.size == size
+  }
+}
+
+pub proof fn covers_joined(a: [Entry], b: [Entry], address: Int) {
+  claim covers(a + b, address) == (covers(a, address) or covers(b, address))
+}
