@@ -1,5 +1,5 @@
 // Squeezes what's wanted into a limited number of entries.
-import ./policy { Candidate, Entry, Policy }
+import ./policy { Candidate, Entry, Policy, are_in_order }
 import ./search { Table }
 import ./tree { Tree }
 import ./wide { Wide }
@@ -13,6 +13,19 @@ pub data Allowlist {
 pub data LimitTooSmall { smallest: Size }
 
 pub fn squeeze(policy: Policy, limit: Size) -> Allowlist {
+  // Every wanted address is covered and no forbidden one is, within the limit.
+  claim if succeeds {
+    policy.is_kept_by(result.entries) and result.entries.size <= limit
+  }
+
+  // The counts are exact, and no address is under two entries.
+  claim if succeeds {
+    every entry in result.entries { policy.allows(entry) }
+  }
+
+  claim if succeeds { are_in_order(result.entries) }
+  claim if succeeds { result.extra.value() == policy.extra_under(result.entries) }
+
   // A refusal gives the smallest limit that works, which is above the one that was asked for.
   claim if fails LimitTooSmall { smallest } {
     limit < smallest
@@ -34,9 +47,8 @@ pub fn squeeze(policy: Policy, limit: Size) -> Allowlist {
   next_budget = min(limit + 1, tree.most)
   table = Table.of(tree, budget, next_budget)
   extra = table.cost(budget)
-  Allowlist {
-    entries: search.choose(tree, table, budget),
-    extra,
-    saving: extra.minus(table.cost(next_budget)),
-  }
+  entries = search.choose(tree, table, budget)
+  proof policy.extras_add_up(entries, 1 << 129)
+  proof policy.allowed_cover_is_kept(entries)
+  Allowlist { entries, extra, saving: extra.minus(table.cost(next_budget)) }
 }

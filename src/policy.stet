@@ -3,6 +3,8 @@ import ./prefixes { Family, Prefix }
 import ./spans { Address, AddressSet, Span }
 import ./wide { Wide }
 
+part proofs/policy
+
 pub type Policy { pub readonly wanted: AddressSet, pub readonly forbidden: AddressSet }
   claim every address: Address {
     not (@wanted.has(address.number) and @forbidden.has(address.number))
@@ -30,6 +32,24 @@ pub spec fn Policy.is_kept_by(self, entries: [Entry]) -> Bool {
       and (if @forbidden.has(address.number) { not covers(entries, address.number) })
   }
 }
+
+// Counts, one by one, the addresses in `from..to` that are covered and aren't wanted.
+pub spec fn Policy.extra_between(self, entries: [Entry], from: Int, to: Int) -> Int {
+  range_list(from, to).count(address => covers(entries, address) and not @wanted.has(address))
+}
+
+// The same, over every address of both families.
+pub spec fn Policy.extra_under(self, entries: [Entry]) -> Int {
+  @extra_between(entries, 0, 1 << 129)
+}
+
+pub spec fn are_in_order(entries: [Entry]) -> Bool {
+  every j in 0..entries.size {
+    every i in 0..j { entries[i].prefix.end() <= entries[j].prefix.start.value() }
+  }
+}
+
+pub spec fn total_extra(entries: [Entry]) -> Int { entries.sum(entry => entry.extra.value()) }
 
 pub spec fn Policy.forbids(self, span: Span) -> Bool {
   any address in span.start.value()..span.end.value() { @forbidden.has(address) }

@@ -2,7 +2,7 @@
 //
 // Its leaves are the largest prefixes that are wanted in full. Every other node is the smallest
 // prefix that holds both of its children, since a larger one could only let in more.
-import ./policy { Candidate, Entry, Policy, covers }
+import ./policy { Candidate, Entry, Policy, covers, covers_joined }
 import ./prefixes { Family, Prefix }
 import ./spans { Address, Span }
 import ./wide

@@ -105,7 +105,3 @@ proof fn is_a_witness(policy: Policy, list: Candidate, size: Int) {
     policy.is_kept_by(other.entries) and other.entries.size == size
   }
 }
-
-pub proof fn covers_joined(a: [Entry], b: [Entry], address: Int) {
-  claim covers(a + b, address) == (covers(a, address) or covers(b, address))
-}
