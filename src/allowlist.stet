@@ -1,5 +1,5 @@
 // Squeezes what's wanted into a limited number of entries.
-import ./policy { Candidate, Entry, Policy, are_in_order }
+import ./policy { Candidate, Entry, Policy, are_in_order, total_extra }
 import ./search { Table }
 import ./tree { Tree }
 import ./wide { Wide }
@@ -26,6 +26,15 @@ pub fn squeeze(policy: Policy, limit: Size) -> Allowlist {
   claim if succeeds { are_in_order(result.entries) }
   claim if succeeds { result.extra.value() == policy.extra_under(result.entries) }
 
+  // No list does better.
+  claim if succeeds { policy.needs_at_least(result.extra.value(), limit) }
+
+  // One more entry can save just what it says, and no more.
+  claim if succeeds {
+    policy.can_reach(result.extra.value() - result.saving.value(), limit + 1)
+      and policy.needs_at_least(result.extra.value() - result.saving.value(), limit + 1)
+  }
+
   // A refusal gives the smallest limit that works, which is above the one that was asked for.
   claim if fails LimitTooSmall { smallest } {
     limit < smallest
@@ -37,7 +46,11 @@ pub fn squeeze(policy: Policy, limit: Size) -> Allowlist {
       })
   }
 
-  tree = Tree.of(policy) else return Allowlist { entries: [], extra: wide.zero, saving: wide.zero }
+  tree = Tree.of(policy) else {
+    proof policy.is_reached_by(Candidate { entries: [] }, limit + 1)
+    return Allowlist { entries: [], extra: wide.zero, saving: wide.zero }
+  }
+
   if limit < tree.fewest {
     proof tree.fewest_is_smallest(policy)
     fail LimitTooSmall { smallest: tree.fewest }
@@ -46,9 +59,32 @@ pub fn squeeze(policy: Policy, limit: Size) -> Allowlist {
   budget = min(limit, tree.most)
   next_budget = min(limit + 1, tree.most)
   table = Table.of(tree, budget, next_budget)
-  extra = table.cost(budget)
+  proof table.is_unbeaten(tree, policy, limit)
+  proof table.is_unbeaten(tree, policy, limit + 1)
+
   entries = search.choose(tree, table, budget)
   proof policy.extras_add_up(entries, 1 << 129)
   proof policy.allowed_cover_is_kept(entries)
-  Allowlist { entries, extra, saving: extra.minus(table.cost(next_budget)) }
+
+  // The list for one more entry shows that the saving can be had.
+  next_entries = search.choose(tree, table, next_budget)
+  proof policy.extras_add_up(next_entries, 1 << 129)
+  proof policy.allowed_cover_is_kept(next_entries)
+  proof policy.is_reached_by(Candidate { entries: next_entries }, limit + 1)
+
+  extra = total_of(entries)
+  Allowlist { entries, extra, saving: extra.minus(total_of(next_entries)) }
+}
+
+fn total_of(entries: [Entry]) -> Wide {
+  claim result.value() == total_extra(entries)
+
+  var total = wide.zero
+  for at, entry in entries {
+    invariant total.value() == total_extra(entries[..at])
+
+    total = total.plus(entry.extra)
+  }
+
+  total
 }

@@ -4,17 +4,19 @@
 // Taking the best merger at each step wouldn't do, since one more entry may save nothing where two
 // would save a lot. So each node gets a table of its least cost for each budget, made from its
 // children's. For n leaves and a budget of k, that takes about n * min(k, n - k) steps.
-import ./policy { Entry, Policy, are_in_order, covers, covers_joined, total_extra }
-import ./spans { Address }
-import ./tree { Tree }
+import ./policy { Candidate, Entry, Policy, are_in_order, covers, covers_joined, total_extra }
+import ./spans { Address, Span }
+import ./tree { Tree, are_inside, has_one_over, spent_on }
 import ./wide { Wide }
+
+part proofs/search
 
 // `costs[i]` is the fewest extra addresses that `low + i` entries can leave.
 pub type Table { low: Size, costs: List<Wide>, children: List<Table> }
 
 fn Table.high(self) -> Int { @low + @costs.size - 1 }
 
-pub fn Table.cost(self, budget: Int) -> Wide { @costs[budget - @low] }
+fn Table.cost(self, budget: Int) -> Wide { @costs[budget - @low] }
 
 pub spec fn Table.has(self, budget: Int) -> Bool { @low <= budget < @low + @costs.size }
 
@@ -194,20 +196,5 @@ pub fn choose(tree: Tree, table: Table, budget: Int) -> List<Entry> {
 
       lower + upper
     }
-  }
-}
-
-proof fn covers_of_sides_join(tree: Tree, policy: Policy, lower: [Entry], upper: [Entry]) {
-  require tree.fits(policy) and tree.children.size == 2
-  require is_cover_of(lower, tree.children[0], policy)
-    and is_cover_of(upper, tree.children[1], policy)
-  claim is_cover_of(lower + upper, tree, policy)
-
-  prove every address: Address {
-    if tree.span.has(address.number) and policy.wanted.has(address.number) {
-      covers(lower + upper, address.number)
-    }
-  } by {
-    covers_joined(lower, upper, address.number)
   }
 }

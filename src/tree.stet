@@ -62,7 +62,7 @@ pub spec fn divides(policy: Policy, span: Span, merged: Entry?, left: Span, righ
 }
 
 pub spec fn Tree.is_for(self, policy: Policy) -> Bool {
-  @fits(policy) and every address: Address {
+  @fits(policy) and @span.end.value() <= 1 << 129 and every address: Address {
     if policy.wanted.has(address.number) { @span.has(address.number) }
   }
 }

@@ -51,3 +51,8 @@ pub proof fn Policy.extras_add_up(self, entries: [Entry], to: Int) {
     prove @extra_between(entries, end, to) == 0
   }
 }
+
+pub proof fn Policy.is_reached_by(self, list: Candidate, limit: Int) {
+  require @is_kept_by(list.entries) and list.entries.size <= limit
+  claim @can_reach(@extra_under(list.entries), limit)
+}
