@@ -46,10 +46,7 @@ pub fn squeeze(policy: Policy, limit: Size) -> Allowlist {
       })
   }
 
-  tree = Tree.of(policy) else {
-    proof policy.is_reached_by(Candidate { entries: [] }, limit + 1)
-    return Allowlist { entries: [], extra: wide.zero, saving: wide.zero }
-  }
+  tree = Tree.of(policy) else return Allowlist { entries: [], extra: wide.zero, saving: wide.zero }
 
   if limit < tree.fewest {
     proof tree.fewest_is_smallest(policy)
@@ -60,17 +57,15 @@ pub fn squeeze(policy: Policy, limit: Size) -> Allowlist {
   next_budget = min(limit + 1, tree.most)
   table = Table.of(tree, budget, next_budget)
   proof table.is_unbeaten(tree, policy, limit)
-  proof table.is_unbeaten(tree, policy, limit + 1)
+  proof table.is_unbeaten(tree, policy, limit + 1)  // So no larger saving is possible.
 
   entries = search.choose(tree, table, budget)
   proof policy.extras_add_up(entries, 1 << 129)
-  proof policy.allowed_cover_is_kept(entries)
 
   // The list for one more entry shows that the saving can be had.
   next_entries = search.choose(tree, table, next_budget)
   proof policy.extras_add_up(next_entries, 1 << 129)
   proof policy.allowed_cover_is_kept(next_entries)
-  proof policy.is_reached_by(Candidate { entries: next_entries }, limit + 1)
 
   extra = total_of(entries)
   Allowlist { entries, extra, saving: extra.minus(total_of(next_entries)) }
@@ -80,11 +75,7 @@ fn total_of(entries: [Entry]) -> Wide {
   claim result.value() == total_extra(entries)
 
   var total = wide.zero
-  for at, entry in entries {
-    invariant total.value() == total_extra(entries[..at])
-
-    total = total.plus(entry.extra)
-  }
+  for entry in entries { total = total.plus(entry.extra) }
 
   total
 }

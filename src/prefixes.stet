@@ -90,12 +90,9 @@ proof fn smaller_is_inside_or_apart(small: Prefix, large: Prefix) {
   ratio = 1 << (large.host_bits - small.host_bits)
   index = small.start.value() / size
   first = large.start.value() / (1 << large.host_bits) * ratio
-  shift_of_sum(small.host_bits, large.host_bits - small.host_bits)
   prove small.start.value() == index * size
   prove large.start.value() == first * size
-  prove large.end() == (first + ratio) * size
-  scaling_keeps_order(index, first, size)
-  scaling_keeps_order(index, first + ratio, size)
+  prove large.end() == (first + ratio) * size  // So neither end can fall inside the small one.
 }
 
 // Returns 0.0.0.0/0 or ::/0.

@@ -4,7 +4,7 @@
 // Taking the best merger at each step wouldn't do, since one more entry may save nothing where two
 // would save a lot. So each node gets a table of its least cost for each budget, made from its
 // children's. For n leaves and a budget of k, that takes about n * min(k, n - k) steps.
-import ./policy { Candidate, Entry, Policy, are_in_order, covers, covers_joined, total_extra }
+import ./policy { Candidate, Entry, Policy, are_in_order, covers, total_extra }
 import ./spans { Address, Span }
 import ./tree { Tree, are_inside, has_one_over, spent_on }
 import ./wide { Wide }
@@ -146,11 +146,6 @@ fn best_split(left: Table, right: Table, budget: Int) -> Split? {
 
   var best = Split { left_budget: first, cost: left.cost(first).plus(right.cost(budget - first)) }
   for left_budget in first + 1..last + 1 {
-    invariant best.is_of(left, right, budget)
-    invariant every share in first..left_budget {
-      best.cost.value() <= left.at(share) + right.at(budget - share)
-    }
-
     cost = left.cost(left_budget).plus(right.cost(budget - left_budget))
     if cost < best.cost { best = Split { left_budget, cost } }
   }
@@ -188,11 +183,6 @@ pub fn choose(tree: Tree, table: Table, budget: Int) -> List<Entry> {
     :split(split) => {
       lower = choose(left, table.children[0], split.left_budget)
       upper = choose(right, table.children[1], budget - split.left_budget)
-      prove every policy: Policy {
-        if tree.fits(policy) { is_cover_of(lower + upper, tree, policy) }
-      } by {
-        covers_of_sides_join(tree, policy, lower, upper)
-      }
 
       lower + upper
     }

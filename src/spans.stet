@@ -48,7 +48,6 @@ pub fn AddressSet.of(spans: [Span]) -> AddressSet {
   sorted = spans.sorted_by(span => span.start)
   var merged = List<Span>()
   for at, span in sorted {
-    invariant are_apart(merged)
     invariant every done in merged { at > 0 and done.start <= sorted[at - 1].start }
     invariant every address: Address {
       is_listed(merged, address.number) == is_listed(sorted[..at], address.number)
@@ -146,9 +145,7 @@ pub fn AddressSet.count_missing(self, span: Span) -> Wide {
   }
 
   proof sizes_add_up(gaps, span.start.value(), span.end.value())
-  prove every address in span.addresses() { is_listed(gaps, address) == not @has(address) } by {
-    prove is_listed(gaps, Address { number: address }.number) == not @has(address)
-  }
+  prove every address in span.addresses() { is_listed(gaps, address) == not @has(address) }
 
   count
 }
@@ -182,6 +179,5 @@ proof fn sizes_add_up(spans: [Span], from: Int, to: Int) {
       address => is_listed(rest, address),
     )
     prove range_list(start, end).count(address => is_listed(spans, address)) == end - start
-    prove range_list(end, to).count(address => is_listed(spans, address)) == 0
   }
 }

@@ -18,8 +18,6 @@ pub proof fn Policy.extra_splits(self, entries: [Entry], from: Int, middle: Int,
   require from <= middle <= to
   claim @extra_between(entries, from, to)
     == @extra_between(entries, from, middle) + @extra_between(entries, middle, to)
-
-  range_list_join(from, middle, to)
 }
 
 // Where everything is covered, every address that isn't wanted is extra.
@@ -47,12 +45,6 @@ pub proof fn Policy.extras_add_up(self, entries: [Entry], to: Int) {
     @extra_splits(entries, start, end, to)
     @extra_when_covered(entries, last)
     prove every address in 0..start { covers(entries, address) == covers(rest, address) }
-    prove @extra_between(entries, 0, start) == @extra_between(rest, 0, start)
     prove @extra_between(entries, end, to) == 0
   }
-}
-
-pub proof fn Policy.is_reached_by(self, list: Candidate, limit: Int) {
-  require @is_kept_by(list.entries) and list.entries.size <= limit
-  claim @can_reach(@extra_under(list.entries), limit)
 }

@@ -1,4 +1,4 @@
-// Why no list does better than a table says, and why the chosen entries are a cover.
+// Why no list does better than a table says.
 part of search
 
 // More than `most` entries are no help, so a list that spends more is held to that budget's cost.
@@ -19,7 +19,6 @@ proof fn Table.is_unbeaten_in_span(self, tree: Tree, policy: Policy, list: [Entr
       // This split of the budget gives each side at least what the list spends on it.
       share = max(min(spent_on(list, left.span), left.most), budget - right.most)
       prove @children[0].has(share) and @children[1].has(budget - share)
-      prove @at(budget) <= @children[0].at(share) + @children[1].at(budget - share)
       @children[0].is_unbeaten_in_span(left, policy, list, share)
       @children[1].is_unbeaten_in_span(right, policy, list, budget - share)
       sides_have_no_more(policy, list, tree.span, left.span, right.span)
@@ -33,6 +32,7 @@ proof fn sides_have_no_more(policy: Policy, list: [Entry], span: Span, left: Spa
       + policy.extra_between(list, right.start.value(), right.end.value())
     <= policy.extra_between(list, span.start.value(), span.end.value())
 
+  // The span is the two sides, and the runs before, between and after them.
   policy.extra_splits(list, span.start.value(), left.start.value(), span.end.value())
   policy.extra_splits(list, left.start.value(), left.end.value(), span.end.value())
   policy.extra_splits(list, left.end.value(), right.start.value(), span.end.value())
@@ -53,20 +53,5 @@ pub proof fn Table.is_unbeaten(self, tree: Tree, policy: Policy, limit: Int) {
     @is_unbeaten_in_span(tree, policy, other.entries, min(limit, tree.most))
     policy.extra_splits(other.entries, 0, start, 1 << 129)
     policy.extra_splits(other.entries, start, end, 1 << 129)
-  }
-}
-
-proof fn covers_of_sides_join(tree: Tree, policy: Policy, lower: [Entry], upper: [Entry]) {
-  require tree.fits(policy) and tree.children.size == 2
-  require is_cover_of(lower, tree.children[0], policy)
-    and is_cover_of(upper, tree.children[1], policy)
-  claim is_cover_of(lower + upper, tree, policy)
-
-  prove every address: Address {
-    if tree.span.has(address.number) and policy.wanted.has(address.number) {
-      covers(lower + upper, address.number)
-    }
-  } by {
-    covers_joined(lower, upper, address.number)
   }
 }

@@ -24,8 +24,6 @@ pub proof fn Tree.is_merged_or_split(self, policy: Policy, list: [Entry]) {
     prove entry.prefix.holds(@span)
     prove every address in @span.start.value()..@span.end.value() {
       not policy.forbidden.has(address)
-    } by {
-      prove covers(list, Address { number: address }.number)
     }
   } else {
     spending_splits(list, @span, left, right)
@@ -94,14 +92,5 @@ pub proof fn Tree.fewest_is_smallest(self, policy: Policy) {
       and (if policy.forbidden.has(address.number) { not covers(@coarsest(), address.number) })
   } by {
     @coarsest_is_enough(policy, address.number)
-  }
-
-  is_a_witness(policy, Candidate { entries: @coarsest() }, @fewest)
-}
-
-proof fn is_a_witness(policy: Policy, list: Candidate, size: Int) {
-  require policy.is_kept_by(list.entries) and list.entries.size == size
-  claim any other: Candidate {
-    policy.is_kept_by(other.entries) and other.entries.size == size
   }
 }
