@@ -13,3 +13,14 @@
 5. No list within my limit lets in fewer extra addresses, and one more entry saves just what I'm told.
 6. I'm refused only if no list would do, and the limit that I'm then given is the smallest that works.
 7. A line that isn't a range, such as a prefix with stray host bits, is refused. It's never skipped or rounded.
+
+## Other rules
+- A wanted range may be split over several entries. Ranges may overlap, repeat and come in any order.
+- The list is in order of address, with IPv4 first. Everything but the entries is a comment, so the output can be read back as a file of ranges.
+- A prefix isn't split unless that lets in fewer addresses, so the list may be shorter than the limit. One more entry may save nothing even though two more would.
+- A prefix may have a netmask or a host mask in place of its length, as ipaddress allows.
+- An IPv6 address with a zone, such as `fe80::1%eth0`, is refused, since an entry can't keep the zone.
+- The first file that has bad lines stops the run, and all of its bad lines are reported. Of several conflicts, only the one at the lowest address is.
+- If nothing is wanted, the list is empty and the exit code is 0, even with a limit of 0.
+- A line ends at LF, CR LF or a lone CR. A byte-order mark is ignored, and a comment needn't be UTF-8.
+- A refusal goes to standard error, and prints nothing on standard output.
