@@ -1,5 +1,6 @@
 // These tests run the real main, and the real Python, on a simulated machine.
-import server/scenarios { CommandResult, run_command, start_command }
+import addr { Addr, Net }
+import server/scenarios { CommandResult, run_command, start_command, write_file }
 
 fn with_tool(scene: fn()) {
   scenarios.run(
@@ -11,6 +12,7 @@ fn with_tool(scene: fn()) {
       ("guests", "10.0.1.128/25\n"),
       ("printer", "10.0.8.1\n"),
       ("typos", "10.0.0.1/24\n10.0.4.0/24\nten\n"),
+      ("lab", "2001:db8::/64\n2001:db8:0:2::1-2001:db8:0:3:ffff:ffff:ffff:ffff\n"),
       ("empty", ""),
     ],
     scene,
@@ -50,6 +52,19 @@ test "--show-extra lists the extra addresses under each entry" with scenarios {
   })
 }
 
+test "--show-extra lists them under an IPv6 entry too" with scenarios {
+  expected = """
+    2001:db8::/62       # 18,446,744,073,709,551,617 extra addresses
+    #   2001:db8:0:1::-2001:db8:0:2::
+    # 1 entry (limit 1), 18,446,744,073,709,551,617 extra addresses in all.
+    # One more entry would save 18,446,744,073,709,551,616 extra addresses.
+
+    """
+  with_tool(() => {
+    expect run_command("lab -n 1 --show-extra") == CommandResult { stdout: expected }
+  })
+}
+
 test "an empty file gives an empty list" with scenarios {
   expected = """
     # 0 entries (limit 5), 0 extra addresses in all.
@@ -85,7 +100,12 @@ test "a conflict names both lines" with scenarios {
 }
 
 test "bad lines are refused, whether they're wanted or forbidden" with scenarios {
-  arguments = each("typos -n 9", "hosts -n 9 -f typos")
+  arguments = each(
+    "typos -n 9",
+    "hosts -n 9 -f typos",
+    "hosts offices lab typos nowhere -n 9",
+    "hosts -n 9 -f guests -f printer -f lab -f typos",
+  )
   messages = [
     "typos:1: 10.0.0.1/24 has stray host bits (its network is 10.0.0.0/24)",
     "typos:3: ten isn't an address, a prefix or a range",
@@ -94,7 +114,12 @@ test "bad lines are refused, whether they're wanted or forbidden" with scenarios
 }
 
 test "a missing file isn't taken for an empty one" with scenarios {
-  arguments = each("nowhere -n 9", "hosts -n 9 -f nowhere")
+  arguments = each(
+    "nowhere -n 9",
+    "hosts -n 9 -f nowhere",
+    "hosts offices lab nowhere typos -n 9",
+    "hosts -n 9 -f guests -f printer -f lab -f nowhere",
+  )
   with_tool(() => {
     expect run_command(arguments) == refusal(2, ["nowhere: no such file or folder"])
   })
@@ -113,5 +138,113 @@ test "a list that can't be written exits with 3" with scenarios {
     process = start_command("hosts -n 1")
     process.close_output()
     expect process.wait_for_exit(1m) == 3
+  })
+}
+
+// A world has 8 addresses of each family, and each may be in a wanted or a forbidden file. The
+// model works out the report one address at a time, and calls none of the program's code.
+type FileNumber = Int where 0 <= it <= 3
+type Listing = unlisted | wanted(FileNumber) | forbidden(FileNumber)
+data Host { address: Addr, listing: Listing }
+
+fn Host.is_wanted(self) -> Bool { @listing is :wanted(_) }
+
+fn hosts_from(origin: Str, listings: [Listing]) -> List<Host> {
+  first = addr.parse(origin) else panic("the origin is an address")
+  List.filled_by(listings.size, at => {
+    var bytes = first.bytes()
+    bytes[bytes.size - 1] += u8(at)
+    Host { address: addr.from_bytes(bytes) else panic("the size is kept"), listing: listings[at] }
+  })
+}
+
+// Writes each run of the chosen hosts as one range.
+fn runs(hosts: [Host], is_chosen: fn(Host) -> Bool) -> List<Text> {
+  var found = List<Text>()
+  for run in hosts.chunks_by(host => (is_chosen(host), host.address is :v4(_))) {
+    if not is_chosen(run[0]) { continue }
+    (first, last) = (run[0].address, run[run.size - 1].address)
+    found.push(if run.size == 1 { "{first}" } else { "{first}-{last}" })
+  }
+
+  found
+}
+
+// Returns the arguments that name the files.
+fn write_files(hosts: [Host]) -> Text {
+  var arguments = List<Text>()
+  for number, line_end in ["\n", "\r\n", "\r", " # note\n\n"] {
+    write_file("w{number}", runs(hosts, host => host.listing == :wanted(number)).join(line_end))
+    write_file("f{number}", runs(hosts, host => host.listing == :forbidden(number)).join(line_end))
+    arguments.push("w{number} -f f{number}")
+  }
+
+  arguments.join(" ")
+}
+
+fn entries_in(report: Str) -> List<Net> {
+  report.lines().filter(line => not line.starts_with("#")).map(line => {
+    addr.parse_net(line.cut(' ').0) else panic("a line that isn't a comment is an entry")
+  })
+}
+
+fn Host.is_under(self, entries: [Net]) -> Bool {
+  entries.any(entry => entry.contains_exact(@address))
+}
+
+fn extra_under(entries: [Net], hosts: [Host]) -> Int {
+  hosts.count(host => host.is_under(entries) and not host.is_wanted())
+}
+
+fn counted(extra: Int) -> Text { extra.with_noun("extra address", "extra addresses") }
+
+fn model_report(hosts: [Host], entries: [Net], limit: Int, saving: Int) -> Text {
+  var lines = List<Text>()
+  for entry in entries {
+    lines.push("{"{entry}".pad_end(18)}  # {counted(extra_under([entry], hosts))}")
+    for run in runs(hosts, host => host.is_under([entry]) and not host.is_wanted()) {
+      lines.push("#   {run}")
+    }
+  }
+
+  used = entries.size.with_noun("entry", "entries")
+  lines.push("# {used} (limit {limit}), {counted(extra_under(entries, hosts))} in all.")
+  lines.push("# One more entry would save {counted(saving)}.")
+  lines.join("\n") + "\n"
+}
+
+test "the report agrees with every address of every file" (v4: [Listing; 8], v6: [Listing; 8])
+    with scenarios {
+  (v4_origin, v6_origin) = each(
+    ("255.255.255.248", "::"),
+    ("0.0.0.0", "ffff:ffff:ffff:ffff:ffff:ffff:ffff:fff8"),
+    ("10.0.0.8", "::ffff:10.0.0.8"),
+  )
+  hosts = hosts_from(v4_origin, v4) + hosts_from(v6_origin, v6)
+
+  with_tool(() => {
+    files = write_files(hosts)
+    results = List.filled_by(10, limit => run_command("{files} --show-extra -n {limit}"))
+    smallest = results.find_where(result => result.exit_code == 0)
+      else panic("one entry for every two addresses is enough")
+    for limit in 0..smallest {
+      message = "a limit of {limit} can't be met; the smallest limit that works is {smallest}"
+      expect results[limit] == refusal(1, [message])
+    }
+
+    for limit in smallest..9 {
+      entries = entries_in(results[limit].stdout)
+      expect entries.size <= limit
+      for host in hosts {
+        if host.listing != :unlisted { expect host.is_under(entries) == host.is_wanted() }
+      }
+
+      // Else there could be extra addresses that the model doesn't count.
+      expect entries.all(entry => entry.prefix_length >= entry.first.bytes().size * 8 - 3)
+
+      next_entries = entries_in(results[limit + 1].stdout)
+      saving = extra_under(entries, hosts) - extra_under(next_entries, hosts)
+      expect results[limit] == CommandResult { stdout: model_report(hosts, entries, limit, saving) }
+    }
   })
 }
