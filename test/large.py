@@ -8,10 +8,17 @@ import random
 import re
 import subprocess
 
+WANTED_FILES = [f"wanted{number}" for number in range(300)]
+FORBIDDEN_FILES = [f"forbidden{number}" for number in range(30)]
+
+
+def position(address):
+    """Puts IPv6 above IPv4, so that one sorted list can hold both."""
+    return int(address) + (address.version << 128)
+
 
 def bounds(network):
-    """Puts IPv6 above IPv4, so that one sorted list can hold both."""
-    start = int(network.network_address) + (network.version << 128)
+    start = position(network.network_address)
     return start, start + network.num_addresses
 
 
@@ -42,8 +49,9 @@ def random_network(rng):
     return ipaddress.IPv6Network((address, rng.randint(44, 128)), strict=False)
 
 
-def run(limit):
-    command = [os.environ["PROGRAM"], "wanted", "--forbid", "forbidden", "--limit", str(limit)]
+def run(limit, *options):
+    forbid = [f"--forbid={name}" for name in FORBIDDEN_FILES]
+    command = [os.environ["PROGRAM"], *WANTED_FILES, *forbid, "--limit", str(limit), *options]
     return subprocess.run(command, capture_output=True, text=True)
 
 
@@ -51,11 +59,29 @@ def extra_in(line):
     return int(re.search(r"([\d,]+) extra", line)[1].replace(",", ""))
 
 
-def check(limit, wanted, forbidden):
+def check_listed(line, listed, wanted):
+    """Checks that the ranges under an entry's line are just its extra addresses, in order."""
+    start, end = bounds(ipaddress.ip_network(line.split()[0]))
+    count = 0
+    for text in listed:
+        first, _, last = text.removeprefix("#   ").partition("-")
+        low, high = position(ipaddress.ip_address(first)), position(ipaddress.ip_address(last or first)) + 1
+        assert start <= low < high <= end and wanted.below(low) == wanted.below(high), text
+        count += high - low
+        start = high + 1
+    assert count == extra_in(line), line
+
+
+def check(limit, wanted, forbidden, shows_extra=False):
     """Checks the list for this limit, and returns its extra addresses and its saving."""
-    result = run(limit)
+    result = run(limit, "--show-extra") if shows_extra else run(limit)
     assert result.returncode == 0, result.stderr
     *lines, total, saving = result.stdout.splitlines()
+    if shows_extra:
+        blocks = [block.splitlines() for block in re.split(r"\n(?!#)", "\n".join(lines))]
+        for line, *listed in blocks:
+            check_listed(line, listed, wanted)
+        lines = [block[0] for block in blocks]
     entries = [ipaddress.ip_network(line.split()[0]) for line in lines]
 
     assert len(entries) <= limit
@@ -68,17 +94,21 @@ def check(limit, wanted, forbidden):
     return extra_in(total), extra_in(saving)
 
 
-def save(name, networks):
-    with open(name, "w") as file:
-        file.writelines(f"{network}\n" for network in networks)
+def save(names, networks):
+    """Gives half of the networks to the last file, so that one is long, and shares out the rest."""
+    half = len(networks) // 2
+    shares = [networks[at : half : len(names) - 1] for at in range(len(names) - 1)]
+    for name, share in zip(names, [*shares, networks[half:]]):
+        with open(name, "w") as file:
+            file.writelines(f"{network}\n" for network in share)
     return Addresses(networks)
 
 
 def main():
     rng = random.Random(1)
-    wanted = save("wanted", [random_network(rng) for _ in range(100_000)])
+    wanted = save(WANTED_FILES, [random_network(rng) for _ in range(100_000)])
     candidates = [random_network(rng) for _ in range(300)]
-    forbidden = save("forbidden", [network for network in candidates if not wanted.inside(network)])
+    forbidden = save(FORBIDDEN_FILES, [network for network in candidates if not wanted.inside(network)])
 
     smallest = int(re.search(r"the smallest limit that works is (\d+)", run(0).stderr)[1])
     refused = run(smallest - 1)
@@ -86,7 +116,7 @@ def main():
     check(smallest, wanted, forbidden)
 
     extra, saving = check(10_000, wanted, forbidden)
-    assert check(10_001, wanted, forbidden)[0] == extra - saving
+    assert check(10_001, wanted, forbidden, shows_extra=True)[0] == extra - saving
     assert check(100_000, wanted, forbidden) == (0, 0)
 
 
