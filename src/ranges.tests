@@ -47,6 +47,14 @@ test "comments, blank lines and any kind of line end hide no range" {
   expect read(concat(["::1 # caf", [0xe9], end, "::2"])) == ["::1", "::2"]
 }
 
+test "only a file's first character may be a byte-order mark" {
+  expect read("\u{feff}\u{feff}::1") == ["f:1: \u{feff}::1 isn't an address, a prefix or a range"]
+}
+
+test "line numbers count each kind of line end once" {
+  expect read("\r\r\n\n\r::1\nx\r") == ["f:6: x isn't an address, a prefix or a range"]
+}
+
 test "Python reads back any address that's printed" (address: addr.Addr) {
   expect parse("f", "{address}").map(range => range.span.start) == [prefixes.position_of(address)]
 }

@@ -1,0 +1,74 @@
+// Lemmas about the lines of a text.
+part of ranges
+
+proof fn split_at_line_end(before: [u8], end: u8, after: [u8]) {
+  require ends_line(end)
+  claim (before + [end] + after).split_where(byte => ends_line(byte))
+    == before.split_where(byte => ends_line(byte)) + after.split_where(byte => ends_line(byte))
+  decreases before.size
+
+  whole = before + [end] + after
+  if before.find_where(byte => ends_line(byte)) is some(at) {
+    prove whole.find_where(byte => ends_line(byte)) == at
+    prove whole[at + 1..] == before[at + 1..] + [end] + after
+    prove whole[..at] == before[..at]
+    split_at_line_end(before[at + 1..], end, after)
+  } else {
+    prove whole[before.size] == end
+    prove whole.find_where(byte => ends_line(byte)) == before.size
+    prove whole[before.size + 1..] == after
+    prove whole[..before.size] == before
+  }
+}
+
+pub proof fn said_around(before: [u8], end: u8, after: [u8]) {
+  require ends_line(end)
+  claim said_in(before + [end] + after) == said_in(before) + said_in(after)
+
+  split_at_line_end(before, end, after)
+}
+
+pub proof fn said_in_one_line(line: [u8]) {
+  require every byte in line { not ends_line(byte) }
+  claim said_in(line) == said_on(line)
+
+  prove line.split_where(byte => ends_line(byte)) == [line]
+}
+
+proof fn line_ends_are_alike(text: [u8], end: [u8]) {
+  require end == "\r\n" or end == "\r"
+  claim said_in(text.replace(end, "\n")) == said_in(text)
+  decreases text.size
+
+  if text.find_bytes(end) is some(at) {
+    rest = text[at + end.size..]
+    line_ends_are_alike(rest, end)
+    said_around(text[..at], '\n', rest.replace(end, "\n"))
+    prove text == text[..at] + ['\r'] + text[at + 1..]
+    said_around(text[..at], '\r', text[at + 1..])
+    if end.size == 2 {
+      prove text[at + 1..] == text[..0] + ['\n'] + rest
+      said_around(text[..0], '\n', rest)
+      said_in_one_line(text[..0])
+    }
+  }
+}
+
+proof fn said_in_parts(text: [u8]) {
+  require not text.has('\r')
+  claim said_in(text) == text.parts('\n').flat_map(line => said_on(line))
+
+  split_is_parts(text)
+}
+
+proof fn split_is_parts(text: [u8]) {
+  require not text.has('\r')
+  claim text.split_where(byte => ends_line(byte)) == text.parts('\n')
+  decreases text.size
+
+  end = text.find_or_end('\n')
+  if end < text.size {
+    prove text.find_where(byte => ends_line(byte)) == end
+    split_is_parts(text[end + 1..])
+  }
+}
