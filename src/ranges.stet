@@ -1,6 +1,6 @@
 // Reads a file of ranges, which has one on each line.
 import addr
-import ./notation { Bounds, Notation }
+import ./notation { Bounds, Notation, Reading }
 import ./prefixes
 import ./spans { Span }
 import ./wide { Wide }
@@ -63,21 +63,81 @@ fn lines_of(file: Str, contents: [u8]) -> List<Line> {
   lines
 }
 
+// Where the address with these bytes lies on the number line.
+pub spec fn number_of(packed: [u8]) -> Int {
+  big_endian(packed) + (if packed.size == 4 { 0 } else { 1 << 128 })
+}
+
+// Python read a range that has just the span's addresses.
+pub spec fn is_read_as(reading: Reading, span: Span) -> Bool {
+  reading is :range(bounds)
+    and span.start.value() == number_of(bounds.first)
+    and span.end.value() - 1 == number_of(bounds.last)
+}
+
 fn position_of(packed: notation.Packed) -> Wide {
+  claim result.value() == number_of(packed)
+
   prefixes.position_of(addr.from_bytes(packed) else panic("an address has 4 or 16 bytes"))
 }
 
 fn span_of(bounds: Bounds) -> Span {
+  claim is_read_as(:range(bounds), result)
+
   Span { start: position_of(bounds.first), end: position_of(bounds.last).plus(wide.one) }
+}
+
+// Python was asked about each of the file's lines, and each range is what it read on that line.
+pub spec fn is_parse_of(found: [Range], contents: [u8]) -> Bool {
+  any Notation.read_all(texts) returned readings {
+    texts == said_in_file(contents)
+      and found.size == texts.size
+      and readings.size == texts.size
+      and every at, range in found {
+        range.line.text == texts[at] and is_read_as(readings[at], range.span)
+      }
+  }
 }
 
 // Returns a range for every line, or fails with all the lines that aren't one.
 pub fn parse(file: Str, contents: [u8]) -> List<Range> {
+  claim Notation.read_all.calls.size == 1
+  claim if succeeds { is_parse_of(result, contents) }
+
+  // A file is refused only if Python refused a line, and each such line is reported.
+  claim if fails BadLines { lines } {
+    lines.size > 0
+      and any Notation.read_all(texts) returned readings {
+        texts == said_in_file(contents)
+          and lines.size == readings.count(reading => reading is :refused(_))
+          and every at, reading in readings {
+            if reading is :refused(reason) {
+              any bad in lines { bad.line.text == texts[at] and bad.reason == reason }
+            }
+          }
+      }
+  }
+
   lines = lines_of(file, contents)
-  readings = Notation.read_all(lines.map(line => line.text))
+  texts = lines.map(line => line.text)
+  readings = Notation.read_all(texts)
 
   var ranges = List<Range>(), bad_lines = List<BadLine>()
   for at, line in take lines {
+    invariant ranges.size + bad_lines.size == at
+    invariant bad_lines.size == readings[..at].count(reading => reading is :refused(_))
+    invariant every done in 0..at {
+      if readings[done] is :refused(reason) {
+        any bad in bad_lines { bad.line.text == texts[done] and bad.reason == reason }
+      }
+    }
+
+    invariant if bad_lines.is_empty() {
+      every done, range in ranges {
+        range.line.text == texts[done] and is_read_as(readings[done], range.span)
+      }
+    }
+
     match readings[at] {
       :range(bounds) => ranges.push(Range { line, span: span_of(bounds) })
       :refused(reason) => bad_lines.push(BadLine { line, reason })
