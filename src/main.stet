@@ -8,6 +8,7 @@ import ./allowlist { LimitTooSmall }
 import ./policy { Conflict, Policy }
 import ./ranges { BadLines, Line, Range }
 import ./report
+import ./spans { Address, AddressSet }
 import ./wide { Wide }
 
 // Covers the wanted ranges with a limited number of prefixes, and the fewest extra addresses.
@@ -36,16 +37,68 @@ fn failure(reason: Reason, take message: Text) -> Failure {
   Failure { reason, messages: [message] }
 }
 
-fn read_ranges(files: [cli.File]) -> List<Range> {
-  var found = List<Range>()
-  for file in files {
-    contents = io.read(file.path()) catch e { fail failure(:bad_input, "{e.unquoted()}") }
-    found += ranges.parse(file.text(), contents) catch BadLines { lines } {
-      fail Failure { reason: :bad_input, messages: lines.map(bad => "{bad.line} {bad.reason}") }
+fn read_file(file: cli.File) -> List<Range> {
+  claim io.read.calls.size == 1
+  claim if succeeds {
+    any io.read(path, _) returned contents {
+      path == file.path() and ranges.is_parse_of(result, contents)
     }
   }
 
+  claim fails == (io.read failed _ or ranges.parse failed _)
+  claim if fails Failure { reason, .. } { reason == :bad_input }
+
+  contents = io.read(file.path()) catch e { fail failure(:bad_input, "{e.unquoted()}") }
+  ranges.parse(file.text(), contents) catch BadLines { lines } {
+    fail Failure { reason: :bad_input, messages: lines.map(bad => "{bad.line} {bad.reason}") }
+  }
+}
+
+fn read_ranges(files: [cli.File]) -> List<Range> {
+  // Every range of every file is in the result.
+  claim if succeeds {
+    every file in files {
+      any read_file(named) returned listed {
+        named == file and every range in listed { result.has(range) }
+      }
+    }
+  }
+
+  // Nothing else is.
+  claim if succeeds {
+    every range in result {
+      any read_file(named) returned listed { files.has(named) and listed.has(range) }
+    }
+  }
+
+  claim fails == (read_file failed _)
+
+  var found = List<Range>()
+  for at, file in files {
+    invariant read_file never failed
+    invariant every done in files[..at] {
+      any read_file(named) returned listed {
+        named == done and every range in listed { found.has(range) }
+      }
+    }
+
+    invariant every range in found {
+      any read_file(named) returned listed { files.has(named) and listed.has(range) }
+    }
+
+    found += read_file(file)
+  }
+
   found
+}
+
+// The files were read, and `set` has just the addresses of their ranges.
+spec fn is_read_from(set: AddressSet, files: [cli.File]) -> Bool {
+  any read_ranges(named) returned listed {
+    named == files and every address: Address {
+      set.has(address.number) == any range in listed { range.span.has(address.number) }
+    }
+  }
 }
 
 fn line_with(address: Wide, listed: [Range]) -> Line {
@@ -55,6 +108,9 @@ fn line_with(address: Wide, listed: [Range]) -> Line {
 }
 
 fn read_policy(options: Options) -> Policy {
+  claim if succeeds { is_read_from(result.wanted, options.wanted) }
+  claim if succeeds { is_read_from(result.forbidden, options.forbid) }
+
   wanted = read_ranges(options.wanted)
   forbidden = read_ranges(options.forbid)
   Policy.of(
