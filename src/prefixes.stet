@@ -6,6 +6,8 @@ import addr
 import ./spans { Span }
 import ./wide { Wide }
 
+part proofs/prefixes
+
 pub type Bits = Int where 0 <= it <= 128
 
 pub table Family | bits: Bits | start: Wide {
@@ -30,8 +32,19 @@ pub fn position_of(address: addr.Addr) -> Wide {
   }
 }
 
+// The address that a number stands for, if it's in one of the families.
+pub spec fn address_numbered(number: Int) -> addr.Addr {
+  if 0 <= number < 1 << 32 { return :v4(u32(number)) }
+  offset = max(number - (1 << 128), 0)
+  :v6(u64(offset / (1 << 64) % (1 << 64)), u64(offset % (1 << 64)))
+}
+
+// The address in its standard form, as std defines that.
+pub spec fn address_text(number: Int) -> [u8] { addr.text_of(address_numbered(number)) }
+
 pub fn address_at(position: Wide) -> addr.Addr {
   claim position_of(result) == position
+  claim result == address_numbered(position.value())
 
   if position < Family.v6.start {
     return :v4(u32(u64(position.high * (1 << 64) + position.low)))
@@ -133,6 +146,29 @@ pub fn Prefix.narrowed_to(self, span: Span) -> Prefix {
   prefix
 }
 
+pub spec fn Prefix.cidr(self) -> [u8] {
+  width = if address_numbered(@start.value()) is :v4(_) { 32 } else { 128 }
+  address_text(@start.value()) + "/" + signed_decimal(width - @host_bits)
+}
+
 pub Prefix is Shown {
-  fn text(self) -> Text { "{address_at(@start)}/{@family.bits - @host_bits}" }
+  fn text(self) -> Text {
+    claim result == @cidr()
+
+    "{address_at(@start)}/{@family.bits - @host_bits}"
+  }
+}
+
+// std's parser, which knows nothing of this program, finds the same addresses in a prefix's text.
+pub proof fn Prefix.reads_back(self) {
+  claim addr.parsed_cidr(@cidr()) is some((first, length))
+    and position_of(first) == @start
+    and @host_bits == (if first is :v4(_) { 32 } else { 128 }) - length
+
+  address = address_numbered(@start.value())
+  length = @family.bits - @host_bits
+  numbers_are_kept(@family, @start)
+  address_text_is_plain(address)
+  prove @cidr() == addr.text_of(address) + "/" + signed_decimal(length)
+  cidr_is_parsed(address, length)
 }

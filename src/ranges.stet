@@ -148,8 +148,19 @@ pub fn parse(file: Str, contents: [u8]) -> List<Range> {
   ranges
 }
 
+pub spec fn first_and_last(span: Span) -> [u8] {
+  (first, last) = (span.start.value(), span.end.value() - 1)
+  if first == last {
+    prefixes.address_text(first)
+  } else {
+    prefixes.address_text(first) + "-" + prefixes.address_text(last)
+  }
+}
+
 // Writes a span as `parse` reads it.
 pub fn dashed(span: Span) -> Text {
+  claim result == first_and_last(span)
+
   first = prefixes.address_at(span.start)
   last = prefixes.address_at(span.end.minus(wide.one))
   if first == last { "{first}" } else { "{first}-{last}" }
