@@ -133,7 +133,7 @@ fn run(options: Options) {
     )
   }
 
-  io.write_stdout(report.render(list, options.limit, policy.wanted, options.show_extra)) catch e {
+  io.write_stdout(report.render(list, options.limit, policy, options.show_extra)) catch e {
     fail failure(:lost_output, "the list is incomplete: {e}")
   }
 }

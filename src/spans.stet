@@ -28,7 +28,7 @@ pub fn Span.overlaps(self, other: Span) -> Bool { @start < other.end and other.s
 pub fn Span.contains(self, other: Span) -> Bool { @start <= other.start and other.end <= @end }
 
 // The spans are in order, with at least one address between each and the next.
-spec fn are_apart(spans: [Span]) -> Bool {
+pub spec fn are_apart(spans: [Span]) -> Bool {
   every j in 0..spans.size {
     every i in 0..j { spans[i].end.value() < spans[j].start.value() }
   }
@@ -108,6 +108,8 @@ pub fn AddressSet.gaps_in(self, span: Span) -> List<Span> {
     is_listed(result, address.number) == (span.has(address.number) and not @has(address.number))
   }
 
+  claim total_size(result) == @missing_from(span)
+
   touching = @touching(span)
   var gaps = List<Span>(), start = span.start
   for at, found in touching {
@@ -125,6 +127,9 @@ pub fn AddressSet.gaps_in(self, span: Span) -> List<Span> {
   }
 
   if start < span.end { gaps.push(Span { start, end: span.end }) }
+  proof sizes_add_up(gaps, span.start.value(), span.end.value())
+  prove every address in span.addresses() { is_listed(gaps, address) == not @has(address) }
+
   gaps
 }
 
@@ -144,9 +149,6 @@ pub fn AddressSet.count_missing(self, span: Span) -> Wide {
     count = count.plus(gap.size())
   }
 
-  proof sizes_add_up(gaps, span.start.value(), span.end.value())
-  prove every address in span.addresses() { is_listed(gaps, address) == not @has(address) }
-
   count
 }
 
@@ -157,7 +159,7 @@ pub proof fn AddressSet.has_all_if_none_is_missing(self, span: Span) {
   }
 }
 
-spec fn total_size(spans: [Span]) -> Int {
+pub spec fn total_size(spans: [Span]) -> Int {
   spans.sum(span => span.end.value() - span.start.value())
 }
 
