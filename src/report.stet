@@ -2,9 +2,12 @@
 // ranges.
 import ./allowlist { Allowlist }
 import ./policy { Entry, Policy }
+import ./prefixes
 import ./ranges
 import ./spans { Address, Span }
 import ./wide { Wide }
+
+part proofs/report
 
 const column_width = "255.255.255.255/32".size
 
@@ -110,6 +113,9 @@ pub fn render(list: Allowlist, limit: Size, policy: Policy, shows_extra: Bool) -
   proved require every entry in list.entries { policy.allows(entry) }
   claim is_report(result, list, limit, policy, shows_extra)
 
+  // Whoever skips the comments finds the entries, and nothing else that could let an address in.
+  claim ranges.said_in(result) == list.entries.map(entry => entry.prefix.cidr())
+
   var report = ""
   spec var page = Page { rows: [] }
   for at, entry in list.entries {
@@ -125,5 +131,6 @@ pub fn render(list: Allowlist, limit: Size, policy: Policy, shows_extra: Bool) -
     spec page = Page { rows: page.rows + [Row { entry, listed }] }
   }
 
+  proof page.says_just_its_entries(list, limit)
   report + render_summary(list, limit)
 }

@@ -1,0 +1,136 @@
+// Why a report says nothing outside its comments but its entries.
+part of report
+
+// The text is whole lines, and this is what they say.
+spec fn says(text: [u8], said: [List<u8>]) -> Bool {
+  (text.size == 0 or text[text.size - 1] == '\n') and ranges.said_in(text) == said
+}
+
+spec fn is_one_line(text: [u8]) -> Bool {
+  text.size > 0
+    and text[text.size - 1] == '\n'
+    and every at in 0..text.size - 1 { not ranges.ends_line(text[at]) }
+}
+
+proof fn empty_says_nothing(text: [u8]) {
+  require text.size == 0
+  claim says(text, [])
+
+  ranges.said_in_one_line(text)
+}
+
+proof fn texts_join(a: [u8], said_a: [List<u8>], b: [u8], said_b: [List<u8>]) {
+  require says(a, said_a), says(b, said_b)
+  claim says(a + b, said_a + said_b)
+
+  empty_says_nothing(a[..0])
+  if a.size > 0 {
+    body = a[..a.size - 1]
+    prove a == body + ['\n'] + a[..0]
+    prove a + b == body + ['\n'] + b
+    ranges.said_around(body, '\n', a[..0])
+    ranges.said_around(body, '\n', b)
+  }
+}
+
+proof fn line_says(line: [u8]) {
+  require is_one_line(line)
+  claim says(line, ranges.said_on(line[..line.size - 1]))
+
+  body = line[..line.size - 1]
+  prove line == body + ['\n'] + line[..0]
+  ranges.said_around(body, '\n', line[..0])
+  ranges.said_in_one_line(body)
+  empty_says_nothing(line[..0])
+}
+
+proof fn comment_says_nothing(line: [u8]) {
+  require is_one_line(line), line[0] == '#'
+  claim says(line, [])
+
+  line_says(line)
+}
+
+proof fn padding_is_trimmed(word: [u8], spaces: Int) {
+  require word.size > 0, spaces >= 0, every c in word { c > ' ' }
+  claim (word + repeated_byte(' ', spaces)).trim() == word
+
+  text = word + repeated_byte(' ', spaces)
+  prove spaces_from(text, 0) == 0
+  prove every at in word.size..text.size { text[at] == ' ' }
+  prove text[word.size - 1] > ' '
+  prove spaces_back(text, 0, text.size) == word.size
+}
+
+proof fn entry_says_its_prefix(entry: Entry) {
+  claim says(entry_line(entry), [entry.prefix.cidr()])
+
+  cidr = entry.prefix.cidr()
+  line = entry_line(entry)
+  body = line[..line.size - 1]
+  prefixes.address_text_is_plain(prefixes.address_numbered(entry.prefix.start.value()))
+  prove cidr.size > 0 and every c in cidr { c > '#' }
+
+  spaces = max(column_width - cidr.char_count(), 0) + 2
+  front = cidr + repeated_byte(' ', spaces)
+  prove cidr.pad_end(column_width, ' ') + "  " == front
+  prove line == front + "# " + counted(entry.extra.value()) + "\n"
+  prove every c in counted(entry.extra.value()) { not ranges.ends_line(c) }
+  prove is_one_line(line)
+  prove body[front.size] == '#' and body[..front.size] == front and not front.has('#')
+  prove body.cut('#').0 == front
+  padding_is_trimmed(cidr, spaces)
+  line_says(line)
+}
+
+proof fn listing_says_nothing(listed: [Span]) {
+  claim says(listed.flat_map(span => listed_line(span)), [])
+
+  if listed.last() is some(last) {
+    rest = listed[..listed.size - 1]
+    listing_says_nothing(rest)
+    prefixes.address_text_is_plain(prefixes.address_numbered(last.start.value()))
+    prefixes.address_text_is_plain(prefixes.address_numbered(last.end.value() - 1))
+    prove every c in ranges.first_and_last(last) { not ranges.ends_line(c) }
+    comment_says_nothing(listed_line(last))
+    texts_join(rest.flat_map(span => listed_line(span)), [], listed_line(last), [])
+  } else {
+    empty_says_nothing(listed.flat_map(span => listed_line(span)))
+  }
+}
+
+proof fn rows_say_their_prefixes(rows: [Row]) {
+  claim says(rows.flat_map(row => row.lines()), rows.map(row => row.entry.prefix.cidr()))
+
+  if rows.last() is some(last) {
+    rest = rows[..rows.size - 1]
+    said = [last.entry.prefix.cidr()]
+    rows_say_their_prefixes(rest)
+    entry_says_its_prefix(last.entry)
+    listing_says_nothing(last.listed)
+    texts_join(entry_line(last.entry), said, last.listed.flat_map(span => listed_line(span)), [])
+    texts_join(
+      rest.flat_map(row => row.lines()),
+      rest.map(row => row.entry.prefix.cidr()),
+      last.lines(),
+      said,
+    )
+  } else {
+    empty_says_nothing(rows.flat_map(row => row.lines()))
+  }
+}
+
+proof fn Page.says_just_its_entries(self, list: Allowlist, limit: Size) {
+  require @rows.map(row => row.entry) == list.entries
+  claim ranges.said_in(
+    @rows.flat_map(row => row.lines()) + total_line(list, limit) + saving_line(list)
+  ) == list.entries.map(entry => entry.prefix.cidr())
+
+  text = @rows.flat_map(row => row.lines())
+  said = @rows.map(row => row.entry.prefix.cidr())
+  rows_say_their_prefixes(@rows)
+  comment_says_nothing(total_line(list, limit))
+  comment_says_nothing(saving_line(list))
+  texts_join(text, said, total_line(list, limit), [])
+  texts_join(text + total_line(list, limit), said, saving_line(list), [])
+}
