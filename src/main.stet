@@ -33,6 +33,27 @@ table Reason  | exit_code: u8 {
 
 data Failure { reason: Reason, messages: List<Text> }
 
+// All that's printed, apart from the help, is the report for the command line.
+claim before io.write_stdout(text) {
+  any cli.read<Options>(_, _, _, _, _) returned options { is_answer(text, options) }
+}
+
+claim never uses Stdout except [io.write_stdout, cli.read, cli.report]
+
+// The text reports what `squeeze` made of these options' files, with their limit.
+spec fn is_answer(text: [u8], options: Options) -> Bool {
+  any allowlist.squeeze(policy, limit) returned list {
+    is_asked_for(policy, limit, options)
+      and report.is_report(text, list, limit, policy, options.show_extra)
+  }
+}
+
+spec fn is_asked_for(policy: Policy, limit: Int, options: Options) -> Bool {
+  is_read_from(policy.wanted, options.wanted)
+    and is_read_from(policy.forbidden, options.forbid)
+    and limit == options.limit
+}
+
 fn failure(reason: Reason, take message: Text) -> Failure {
   Failure { reason, messages: [message] }
 }
@@ -72,6 +93,7 @@ fn read_ranges(files: [cli.File]) -> List<Range> {
   }
 
   claim fails == (read_file failed _)
+  claim if fails Failure { reason, .. } { reason == :bad_input }
 
   var found = List<Range>()
   for at, file in files {
@@ -101,6 +123,16 @@ spec fn is_read_from(set: AddressSet, files: [cli.File]) -> Bool {
   }
 }
 
+spec fn is_conflict(options: Options) -> Bool {
+  any read_ranges(wanted_files) returned wanted {
+    any read_ranges(forbidden_files) returned forbidden {
+      wanted_files == options.wanted and forbidden_files == options.forbid and any a in wanted {
+        any b in forbidden { a.span.overlaps(b.span) }
+      }
+    }
+  }
+}
+
 fn line_with(address: Wide, listed: [Range]) -> Line {
   range = listed.first_where(range => range.span.start <= address < range.span.end)
     else panic("a conflict's address is in both lists")
@@ -110,6 +142,15 @@ fn line_with(address: Wide, listed: [Range]) -> Line {
 fn read_policy(options: Options) -> Policy {
   claim if succeeds { is_read_from(result.wanted, options.wanted) }
   claim if succeeds { is_read_from(result.forbidden, options.forbid) }
+
+  // Files that could be read are refused only if a wanted range overlaps a forbidden one.
+  claim if fails Failure { reason, .. } {
+    if read_ranges failed _ {
+      reason == :bad_input
+    } else {
+      reason == :impossible and is_conflict(options)
+    }
+  }
 
   wanted = read_ranges(options.wanted)
   forbidden = read_ranges(options.forbid)
@@ -125,6 +166,25 @@ fn read_policy(options: Options) -> Policy {
 }
 
 fn run(options: Options) {
+  // It prints one whole report, unless one of its steps fails.
+  claim io.write_stdout.calls.size <= 1
+  claim succeeds == (io.write_stdout returned _)
+  claim fails == (read_policy failed _ or allowlist.squeeze failed _ or io.write_stdout failed _)
+
+  // A refusal prints no list.
+  claim if fails Failure { reason, .. } { (reason == :lost_output) == (io.write_stdout called) }
+
+  // A limit that's too small is refused with the number that `squeeze` gave for these options.
+  claim before allowlist.squeeze(policy, limit) { is_asked_for(policy, limit, options) }
+  claim if fails Failure { reason, messages } {
+    every allowlist.squeeze(_, limit) failed refusal {
+      reason == :impossible
+        and messages == [
+          "a limit of {limit} can't be met; the smallest limit that works is {refusal.smallest}",
+        ]
+    }
+  }
+
   policy = read_policy(options)
   list = allowlist.squeeze(policy, options.limit) catch LimitTooSmall { smallest } {
     fail failure(
@@ -139,6 +199,11 @@ fn run(options: Options) {
 }
 
 fn main() -> u8 {
+  // A good command line is run once, and the exit code is 0 only if its whole report was written.
+  claim run.calls.size <= 1
+  claim before run(options) { cli.read<Options> returned options }
+  claim cli.read<Options> failed _ or (run called and (result == 0) == (run returned _))
+
   options = cli.read<Options>("allowlist") catch e { return cli.report(e) }
   run(options) catch e {
     for message in e.messages { Log.line("allowlist: {system.unquoted_line(message)}") }
