@@ -99,6 +99,15 @@ test "a conflict names both lines" with scenarios {
   })
 }
 
+test "of several conflicts, the one at the lowest address is named" with scenarios {
+  message = "no limit works, since offices:3: 10.0.2.0/24 is wanted"
+    + " and overlaps banned:4: 10.0.2.0-10.0.3.0, which is forbidden"
+  with_tool(() => {
+    write_file("banned", "2001:db8::1\n10.0.8.0/24\n10.0.1.0/24\n10.0.2.0-10.0.3.0\n")
+    expect run_command("lab hosts offices -n 9 -f banned") == refusal(1, [message])
+  })
+}
+
 test "bad lines are refused, whether they're wanted or forbidden" with scenarios {
   arguments = each(
     "typos -n 9",

@@ -98,6 +98,13 @@ pub fn Policy.of(wanted: [Span], forbidden: [Span]) -> Policy {
     spans.is_listed(wanted, address.value()) and spans.is_listed(forbidden, address.value())
   }
 
+  // It's the lowest such address.
+  claim if fails Conflict { address } {
+    every lower in 0..address.value() {
+      not (spans.is_listed(wanted, lower) and spans.is_listed(forbidden, lower))
+    }
+  }
+
   wanted_set = AddressSet.of(wanted)
   forbidden_set = AddressSet.of(forbidden)
   for span in wanted_set.spans {
