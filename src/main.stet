@@ -96,20 +96,7 @@ fn read_ranges(files: [cli.File]) -> List<Range> {
   claim if fails Failure { reason, .. } { reason == :bad_input }
 
   var found = List<Range>()
-  for at, file in files {
-    invariant read_file never failed
-    invariant every done in files[..at] {
-      any read_file(named) returned listed {
-        named == done and every range in listed { found.has(range) }
-      }
-    }
-
-    invariant every range in found {
-      any read_file(named) returned listed { files.has(named) and listed.has(range) }
-    }
-
-    found += read_file(file)
-  }
+  for file in files { found += read_file(file) }
 
   found
 }

@@ -169,6 +169,5 @@ pub proof fn Prefix.reads_back(self) {
   length = @family.bits - @host_bits
   numbers_are_kept(@family, @start)
   address_text_is_plain(address)
-  prove @cidr() == addr.text_of(address) + "/" + signed_decimal(length)
   cidr_is_parsed(address, length)
 }

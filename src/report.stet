@@ -118,8 +118,7 @@ pub fn render(list: Allowlist, limit: Size, policy: Policy, shows_extra: Bool) -
 
   var report = ""
   spec var page = Page { rows: [] }
-  for at, entry in list.entries {
-    invariant page.rows.map(row => row.entry) == list.entries[..at]
+  for entry in list.entries {
     invariant every row in page.rows {
       if shows_extra { row.lists_its_extra(policy) } else { row.listed.size == 0 }
     }

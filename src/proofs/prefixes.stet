@@ -11,11 +11,12 @@ pub proof fn address_text_is_plain(address: addr.Addr) {
 
   if address is :v6(high, low) {
     groups = addr.groups(high, low)
-    prove every group in groups { 0 <= group <= 0xffff }
-    end = addr.longest_zero_run_end(groups, 8)
     groups_are_plain(groups, 0, 8)
-    groups_are_plain(groups, 0, end - addr.zeros_before(groups, end))
-    groups_are_plain(groups, end, 8)
+
+    // If a run of zeros is left out, the text is the groups on each side of it.
+    end = addr.longest_zero_run_end(groups, 8)
+    groups_are_plain(groups, 0, end - addr.zeros_before(groups, end))  // before the "::"
+    groups_are_plain(groups, end, 8)                                   // after it
   }
 }
 
@@ -24,10 +25,7 @@ proof fn groups_are_plain(groups: [Int], from: Int, to: Int) {
   claim is_plain(ip_joined(groups, from, to))
   decreases to
 
-  if from < to {
-    groups_are_plain(groups, from, to - 1)
-    prove is_plain(ip_hex(groups[to - 1]))
-  }
+  if from < to { groups_are_plain(groups, from, to - 1) }
 }
 
 proof fn numbers_are_kept(family: Family, position: Wide) {
@@ -35,17 +33,7 @@ proof fn numbers_are_kept(family: Family, position: Wide) {
   claim position_of(address_numbered(position.value())) == position
   claim (address_numbered(position.value()) is :v4(_)) == (family == :v4)
 
-  if family == :v4 {
-    prove position.high == 0 and position.low < 1 << 32
-  } else {
-    prove family.bits == 128 and family.start.value() == 1 << 128
-    prove (1 << family.bits) == 1 << 128
-    prove 1 << 64 <= position.high < 1 << 65
-    offset = position.value() - (1 << 128)
-    prove offset / (1 << 64) == position.high - (1 << 64)
-    prove offset % (1 << 64) == position.low
-    prove offset / (1 << 64) % (1 << 64) == position.high - (1 << 64)
-  }
+  if family == :v6 { prove (1 << family.bits) == 1 << 128 }
 }
 
 proof fn cidr_is_parsed(address: addr.Addr, length: Bits) {
@@ -55,13 +43,5 @@ proof fn cidr_is_parsed(address: addr.Addr, length: Bits) {
     and first == address
     and parsed_length == length
 
-  front = addr.text_of(address)
-  digits = signed_decimal(length)
-  text = front + "/" + digits
   addr.text_round_trip(address)
-  prove text[front.size] == '/'
-  prove text.find('/') == front.size
-  prove text[..front.size] == front and text[front.size + 1..] == digits
-  decimal_back(length)
-  prove digits.parse_digits(10) is some(number) and number == length
 }

@@ -10,14 +10,7 @@ proof fn split_at_line_end(before: [u8], end: u8, after: [u8]) {
   whole = before + [end] + after
   if before.find_where(byte => ends_line(byte)) is some(at) {
     prove whole.find_where(byte => ends_line(byte)) == at
-    prove whole[at + 1..] == before[at + 1..] + [end] + after
-    prove whole[..at] == before[..at]
     split_at_line_end(before[at + 1..], end, after)
-  } else {
-    prove whole[before.size] == end
-    prove whole.find_where(byte => ends_line(byte)) == before.size
-    prove whole[before.size + 1..] == after
-    prove whole[..before.size] == before
   }
 }
 
@@ -31,8 +24,6 @@ pub proof fn said_around(before: [u8], end: u8, after: [u8]) {
 pub proof fn said_in_one_line(line: [u8]) {
   require every byte in line { not ends_line(byte) }
   claim said_in(line) == said_on(line)
-
-  prove line.split_where(byte => ends_line(byte)) == [line]
 }
 
 proof fn line_ends_are_alike(text: [u8], end: [u8]) {
@@ -67,8 +58,5 @@ proof fn split_is_parts(text: [u8]) {
   decreases text.size
 
   end = text.find_or_end('\n')
-  if end < text.size {
-    prove text.find_where(byte => ends_line(byte)) == end
-    split_is_parts(text[end + 1..])
-  }
+  if end < text.size { split_is_parts(text[end + 1..]) }
 }

@@ -15,8 +15,6 @@ spec fn is_one_line(text: [u8]) -> Bool {
 proof fn empty_says_nothing(text: [u8]) {
   require text.size == 0
   claim says(text, [])
-
-  ranges.said_in_one_line(text)
 }
 
 proof fn texts_join(a: [u8], said_a: [List<u8>], b: [u8], said_b: [List<u8>]) {
@@ -26,8 +24,6 @@ proof fn texts_join(a: [u8], said_a: [List<u8>], b: [u8], said_b: [List<u8>]) {
   empty_says_nothing(a[..0])
   if a.size > 0 {
     body = a[..a.size - 1]
-    prove a == body + ['\n'] + a[..0]
-    prove a + b == body + ['\n'] + b
     ranges.said_around(body, '\n', a[..0])
     ranges.said_around(body, '\n', b)
   }
@@ -37,10 +33,6 @@ proof fn line_says(line: [u8]) {
   require is_one_line(line)
   claim says(line, ranges.said_on(line[..line.size - 1]))
 
-  body = line[..line.size - 1]
-  prove line == body + ['\n'] + line[..0]
-  ranges.said_around(body, '\n', line[..0])
-  ranges.said_in_one_line(body)
   empty_says_nothing(line[..0])
 }
 
@@ -54,12 +46,6 @@ proof fn comment_says_nothing(line: [u8]) {
 proof fn padding_is_trimmed(word: [u8], spaces: Int) {
   require word.size > 0, spaces >= 0, every c in word { c > ' ' }
   claim (word + repeated_byte(' ', spaces)).trim() == word
-
-  text = word + repeated_byte(' ', spaces)
-  prove spaces_from(text, 0) == 0
-  prove every at in word.size..text.size { text[at] == ' ' }
-  prove text[word.size - 1] > ' '
-  prove spaces_back(text, 0, text.size) == word.size
 }
 
 proof fn entry_says_its_prefix(entry: Entry) {
@@ -73,11 +59,6 @@ proof fn entry_says_its_prefix(entry: Entry) {
 
   spaces = max(column_width - cidr.char_count(), 0) + 2
   front = cidr + repeated_byte(' ', spaces)
-  prove cidr.pad_end(column_width, ' ') + "  " == front
-  prove line == front + "# " + counted(entry.extra.value()) + "\n"
-  prove every c in counted(entry.extra.value()) { not ranges.ends_line(c) }
-  prove is_one_line(line)
-  prove body[front.size] == '#' and body[..front.size] == front and not front.has('#')
   prove body.cut('#').0 == front
   padding_is_trimmed(cidr, spaces)
   line_says(line)
@@ -89,13 +70,12 @@ proof fn listing_says_nothing(listed: [Span]) {
   if listed.last() is some(last) {
     rest = listed[..listed.size - 1]
     listing_says_nothing(rest)
+
+    // Neither address has a line end, which would let the rest of the line out of its comment.
     prefixes.address_text_is_plain(prefixes.address_numbered(last.start.value()))
-    prefixes.address_text_is_plain(prefixes.address_numbered(last.end.value() - 1))
-    prove every c in ranges.first_and_last(last) { not ranges.ends_line(c) }
+    prefixes.address_text_is_plain(prefixes.address_numbered(last.end.value() - 1))  // the last
     comment_says_nothing(listed_line(last))
     texts_join(rest.flat_map(span => listed_line(span)), [], listed_line(last), [])
-  } else {
-    empty_says_nothing(listed.flat_map(span => listed_line(span)))
   }
 }
 
@@ -115,8 +95,6 @@ proof fn rows_say_their_prefixes(rows: [Row]) {
       last.lines(),
       said,
     )
-  } else {
-    empty_says_nothing(rows.flat_map(row => row.lines()))
   }
 }
 
