@@ -59,6 +59,7 @@ fn failure(reason: Reason, take message: Text) -> Failure {
 }
 
 fn read_file(file: cli.File) -> List<Range> {
+  // The file is read once, and its ranges are those of all that it held.
   claim io.read.calls.size == 1
   claim if succeeds {
     any io.read(path, _) returned contents {
@@ -66,6 +67,8 @@ fn read_file(file: cli.File) -> List<Range> {
     }
   }
 
+  // It's refused only if it can't be read, or has a bad line.
+  claim before ranges.parse(_, contents) { io.read returned contents }
   claim fails == (io.read failed _ or ranges.parse failed _)
   claim if fails Failure { reason, .. } { reason == :bad_input }
 

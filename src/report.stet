@@ -11,6 +11,9 @@ part proofs/report
 
 const column_width = "255.255.255.255/32".size
 
+// The spec functions here define the report's text. Don't share them with the code, or one slip
+// would change both.
+
 // An entry, and the ranges that are listed under it.
 pub spec data Row { entry: Entry, listed: List<Span> }
 pub spec data Page { rows: List<Row> }
