@@ -1,6 +1,7 @@
 # Notes
 
 ## Open questions
+- **Should a file name straight after `--forbid FILE` be refused?** The option takes one file, so `--forbid banned/*` forbids the first and takes the others as wanted, which lets their addresses in. Refusing that would also refuse `allowlist --forbid banned wanted`, which works today.
 - **Should an IPv6 address count for as much as an IPv4 one?** The spec counts addresses, so here it does, and both families share the one limit. IPv6 gaps are usually so much larger that a mixed list spends its entries on IPv6 first. To give each family its own share, run the command once for each.
 - **Is `::ffff:10.0.0.1` the same address as `10.0.0.1`?** Python's ipaddress says no, and so does this program. If the vendor says yes, forbid both spellings.
 - **What if an address is both wanted and forbidden?** No list can keep both promises, so the command refuses and names the lines. It doesn't let either file win.
@@ -9,7 +10,7 @@
 1. Every address that I want is covered.
 2. No address that I forbid is ever covered.
 3. The list never has more entries than my limit.
-4. The count of extra addresses is exact, for each entry and in total.
+4. The count of extra addresses is exact, for each entry and in total, and `--show-extra` lists just the addresses that were counted.
 5. No list within my limit lets in fewer extra addresses, and one more entry saves just what I'm told.
 6. I'm refused only if no list would do, and the limit that I'm then given is the smallest that works.
 7. A line that isn't a range, such as a prefix with stray host bits, is refused. It's never skipped or rounded.
@@ -18,9 +19,9 @@
 - A wanted range may be split over several entries. Ranges may overlap, repeat and come in any order.
 - The list is in order of address, with IPv4 first. Everything but the entries is a comment, so the output can be read back as a file of ranges.
 - A prefix isn't split unless that lets in fewer addresses, so the list may be shorter than the limit. One more entry may save nothing even though two more would.
-- A prefix may have a netmask or a host mask in place of its length, as ipaddress allows.
+- A prefix may have a netmask or a host mask in place of its length, as ipaddress allows. `/0.0.0.0` and `/255.255.255.255` could be either, and are read as netmasks.
 - An IPv6 address with a zone, such as `fe80::1%eth0`, is refused, since an entry can't keep the zone.
 - The first file that has bad lines stops the run, and all of its bad lines are reported. Of several conflicts, only the one at the lowest address is.
 - If nothing is wanted, the list is empty and the exit code is 0, even with a limit of 0.
-- A line ends at LF, CR LF or a lone CR. A byte-order mark is ignored, and a comment needn't be UTF-8.
+- A line ends at LF, CR LF or a lone CR. One byte-order mark at the start of a file is ignored, and a comment needn't be UTF-8.
 - A refusal goes to standard error, and prints nothing on standard output.

@@ -19,7 +19,7 @@ A file has one range on each line: an address, a prefix or `FIRST-LAST`. A `#` s
     $ out/allowlist wanted.txt --forbid forbidden.txt --limit 2
     allowlist: a limit of 2 can't be met; the smallest limit that works is 3
 
-`--show-extra` also lists the extra addresses under each entry. You can name several wanted files, and repeat `--forbid`.
+`--show-extra` also lists the extra addresses under each entry. You can name several wanted files, and repeat `--forbid`. Each `--forbid` takes just one file, so in `--forbid a b`, the file b is wanted.
 
 | Exit code | Meaning |
 |-|-|
@@ -31,18 +31,34 @@ A file has one range on each line: an address, a prefix or `FIRST-LAST`. A `#` s
 With a limit of 10,000, it takes about 4 seconds for 100,000 ranges, and 40 seconds and 800 MB for a million.
 
 ## What's proved
-These hold for any ranges, once they've been read, and for any limit. The claims are on `squeeze` in src/allowlist.stet and `Policy.of` in src/policy.stet.
+The proofs run from the files' bytes to the printed text, except for what Python makes of each line. They hold for any number of files, any ranges and any limit.
+
+**Reading** (src/main.stet, src/ranges.stet and src/policy.stet)
+- Every file that's named is read, and Python is given every line that isn't blank or just a comment.
+- The wanted addresses are just those that Python read in the wanted files, and likewise the forbidden ones.
+- If a file can't be read, or Python refuses one of its lines, no list is printed.
+- Otherwise the files are refused if, and only if, some address is both wanted and forbidden.
+
+**Choosing** (`squeeze` in src/allowlist.stet)
 - Every wanted address is covered and no forbidden one is, by no more entries than the limit.
 - Each entry is a prefix with no stray host bits, and no two overlap.
 - The count of extra addresses is exact, for each entry and in total.
 - No list of prefixes within the limit lets in fewer.
 - One more entry can save just the number that's given, and no more.
 - A limit is refused only if no list meets it, and the limit that's then given is the smallest that works.
-- Ranges are refused as a conflict if, and only if, some address is both wanted and forbidden.
+
+**Printing** (src/report.stet, src/prefixes.stet and src/main.stet)
+- Apart from the help, all that goes to standard output is the report of that list, with its counts and its saving.
+- Outside its comments, the report has the entries and nothing else. Stet's own CIDR parser reads each one back as the same addresses.
+- `--show-extra` lists just the addresses under each entry that aren't wanted, once each, and they add up to the entry's count.
+- Once the command line is accepted, the exit code is 0 if, and only if, the whole report was written.
 
 ## What's only tested
-- Reading the files, which includes all that Python does, such as refusing stray host bits. Python runs in a sandbox, and the shape of its answers is checked on every call.
-- Printing the list, the counts and the messages, and the exit codes.
+- What Python makes of a line, which includes refusing stray host bits. The tests compare it with a separate parser, on a stray bit in each position for each length, netmask and host mask, and on thousands of typos.
+- Reading the command line, so which files count as wanted or forbidden, and what the limit is.
+- The messages on standard error, including the files and lines that they name, and which of the exit codes 1, 2 and 3 a failure gets.
 - That a run finishes without a panic. The proofs are about the runs that do.
 
-The tests also compare the answers with a search of every possible list over 16 addresses, and recount the built command's output for 100,000 ranges in Python.
+Python runs in a sandbox, and the shape of its answers is checked on every call: there's one for each line, and a range's ends are in order and of one family.
+
+The tests also compare the answers with a search of every possible list over 16 addresses, and the whole report with a count of each address in eight generated files. A script recounts the built command's output in Python, for 100,000 ranges in 300 files.
