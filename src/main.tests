@@ -142,6 +142,14 @@ test "a wrong command line exits with 2" with scenarios {
   })
 }
 
+// The shell turns `--forbid banned/*` into words like these.
+test "a second file after one --forbid isn't taken for a wanted one" with scenarios {
+  with_tool(() => {
+    result = run_command("offices -n 9 --forbid guests printer")
+    expect (result.exit_code, result.stdout) == (2, "")
+  })
+}
+
 test "a list that can't be written exits with 3" with scenarios {
   with_tool(() => {
     process = start_command("hosts -n 1")
