@@ -150,6 +150,55 @@ test "a second file after one --forbid isn't taken for a wanted one" with scenar
   })
 }
 
+// A part of a command line, by what its author means. `forbidden` is one option, and the files that
+// a pattern or a variable gave it.
+type FileCount = Int where 1 <= it <= 3
+type Part = wanted | forbidden(Spelling, FileCount)
+type Parts = List<Part> where it.size <= 5
+
+table Spelling | option: Str {
+  short        | "-f "
+  long         | "--forbid "
+  joined_short | "-f"
+  joined_long  | "--forbid="
+}
+
+// Writes a file for each of a part's names. Each has an address that no other file has.
+fn write_part(at: Int, part: Part) -> Text {
+  (option, count) = match part {
+    :wanted => ("", 1)
+    :forbidden(spelling, files) => (spelling.option, files)
+  }
+
+  for file in 0..count { write_file("p{at}.{file}", "10.0.{at}.{file}") }
+  option + List.filled_by(count, file => "p{at}.{file}").join(" ")
+}
+
+test "however the files are named, the list has the wanted ones and no other" (
+  before: Parts,
+  after: Parts,
+) with scenarios {
+  parts = before + [Part.wanted] + after
+  wanted = List.filled_by(parts.size, at => at).filter(at => parts[at] == :wanted)
+  limit_at = each(0, before.size, parts.size)
+
+  // Among several wanted files, one that follows a forbidden file looks like a second of those.
+  is_unclear = parts.any(part => part is :forbidden(_, count) and count > 1)
+    or wanted.size > 1 and wanted.any(at => at > 0 and at != limit_at and parts[at - 1] != :wanted)
+
+  with_tool(() => {
+    var words = List.filled_by(parts.size, at => write_part(at, parts[at]))
+    words.insert(limit_at, "-n 99")
+    result = run_command(words.join(" "))
+    listed = entries_in(result.stdout).map(entry => "{entry}")
+    if is_unclear {
+      expect (listed, result.exit_code) == ([], 2)
+    } else {
+      expect (listed, result.exit_code) == (wanted.map(at => "10.0.{at}.0/32"), 0)
+    }
+  })
+}
+
 test "a list that can't be written exits with 3" with scenarios {
   with_tool(() => {
     process = start_command("hosts -n 1")
