@@ -19,7 +19,7 @@ A file has one range on each line: an address, a prefix or `FIRST-LAST`. A `#` s
     $ out/allowlist wanted.txt --forbid forbidden.txt --limit 2
     allowlist: a limit of 2 can't be met; the smallest limit that works is 3
 
-`--show-extra` also lists the extra addresses under each entry. You can name several wanted files, and repeat `--forbid`. Each `--forbid` takes just one file, so in `--forbid a b`, the file b is wanted.
+`--show-extra` also lists the extra addresses under each entry. You can name several wanted files, and repeat `--forbid`. Each `--forbid` takes just one file, so `wanted.txt --forbid banned/*` is refused if the pattern matches several. Name the wanted files first, or after `--`.
 
 | Exit code | Meaning |
 |-|-|

@@ -58,6 +58,39 @@ fn failure(reason: Reason, take message: Text) -> Failure {
   Failure { reason, messages: [message] }
 }
 
+// Returns the first operand that comes straight after a forbidden file. std/cli has accepted these
+// arguments, so before `--`, only the options start with a dash.
+fn operand_after_forbid(arguments: [Text]) -> Text? {
+  for at, argument in arguments {
+    if argument == "--" { break }
+    if not (argument.starts_with("-f") or argument.starts_with("--forbid")) { continue }
+
+    is_file_joined = argument != "-f" and argument != "--forbid"
+    next = try arguments.get(if is_file_joined { at + 1 } else { at + 2 })
+    if not next.starts_with("-") { return next }
+  }
+
+  none
+}
+
+fn read_options() -> Options {
+  claim if succeeds { cli.read<Options> returned result }
+
+  options = cli.read<Options>("allowlist")
+
+  // `--forbid banned/*` would forbid one file and let the others in. `--forbid banned wanted` is
+  // accepted, since no other file could be the wanted one.
+  arguments: List<Text> = Env.args().map(argument => "{argument}")
+  if options.wanted.size > 1 and operand_after_forbid(arguments) is some(name) {
+    fail cli.invalid(
+      "allowlist",
+      "can't tell if {name} is wanted or forbidden. Give each forbidden file its own --forbid, and name the wanted files first or after --",
+    )
+  }
+
+  options
+}
+
 fn read_file(file: cli.File) -> List<Range> {
   // The file is read once, and its ranges are those of all that it held.
   claim io.read.calls.size == 1
@@ -191,10 +224,10 @@ fn run(options: Options) {
 fn main() -> u8 {
   // A good command line is run once, and the exit code is 0 only if its whole report was written.
   claim run.calls.size <= 1
-  claim before run(options) { cli.read<Options> returned options }
-  claim cli.read<Options> failed _ or (run called and (result == 0) == (run returned _))
+  claim before run(options) { read_options returned options }
+  claim read_options failed _ or (run called and (result == 0) == (run returned _))
 
-  options = cli.read<Options>("allowlist") catch e { return cli.report(e) }
+  options = read_options() catch e { return cli.report(e) }
   run(options) catch e {
     for message in e.messages { Log.line("allowlist: {system.unquoted_line(message)}") }
     return e.reason.exit_code

@@ -144,9 +144,18 @@ test "a wrong command line exits with 2" with scenarios {
 
 // The shell turns `--forbid banned/*` into words like these.
 test "a second file after one --forbid isn't taken for a wanted one" with scenarios {
+  message = "can't tell if printer is wanted or forbidden. Give each forbidden file its own"
+    + " --forbid, and name the wanted files first or after -- (see --help)"
   with_tool(() => {
-    result = run_command("offices -n 9 --forbid guests printer")
-    expect (result.exit_code, result.stdout) == (2, "")
+    expect run_command("offices -n 9 --forbid guests printer") == refusal(2, [message])
+  })
+}
+
+test "after --, every file is wanted, whatever its name" with scenarios {
+  with_tool(() => {
+    write_file("-f", "")
+    result = run_command("-n 9 -f guests -- -f offices hosts")
+    expect result.exit_code == 0 and result == run_command("offices hosts -n 9 -f guests")
   })
 }
 
@@ -238,14 +247,15 @@ fn runs(hosts: [Host], is_chosen: fn(Host) -> Bool) -> List<Text> {
 
 // Returns the arguments that name the files.
 fn write_files(hosts: [Host]) -> Text {
-  var arguments = List<Text>()
+  var wanted = List<Text>(), forbidden = List<Text>()
   for number, line_end in ["\n", "\r\n", "\r", " # note\n\n"] {
     write_file("w{number}", runs(hosts, host => host.listing == :wanted(number)).join(line_end))
     write_file("f{number}", runs(hosts, host => host.listing == :forbidden(number)).join(line_end))
-    arguments.push("w{number} -f f{number}")
+    wanted.push("w{number}")
+    forbidden.push("-f f{number}")
   }
 
-  arguments.join(" ")
+  (wanted + forbidden).join(" ")
 }
 
 fn entries_in(report: Str) -> List<Net> {

@@ -37,6 +37,12 @@ expect_text out '3 entries (limit 3), 0 extra addresses in all'
 expect_exit 1 "$PROGRAM" wanted --limit 2 --forbid forbidden
 expect_text err 'the smallest limit that works is 3'
 
+mkdir banned
+cp forbidden banned/a
+echo 203.0.113.0/24 > banned/b
+expect_exit 2 "$PROGRAM" wanted --limit 9 --forbid banned/*
+expect_text err 'is wanted or forbidden'
+
 echo 10.0.0.1/24 > stray
 expect_exit 2 "$PROGRAM" stray --limit 1
 expect_text err 'stray:1: 10.0.0.1/24 has stray host bits'
