@@ -3,7 +3,8 @@
 ## Open questions
 - **Should `--forbid banned wanted` be refused too?** It works, since that's the usual order of a command's arguments. But it looks just like `--forbid banned/*` with two matches and no wanted file, which lists the second match as wanted.
 - **Should an IPv6 address count for as much as an IPv4 one?** The spec counts addresses, so here it does, and both families share the one limit. IPv6 gaps are usually so much larger that a mixed list spends its entries on IPv6 first. To give each family its own share, run the command once for each.
-- **Is `::ffff:10.0.0.1` the same address as `10.0.0.1`?** Python's ipaddress says no, and so does this program. If the vendor says yes, forbid both spellings.
+- **Is `::ffff:10.0.0.1` the same address as `10.0.0.1`?** Python's ipaddress says no, and so does this program. If the vendor says yes, forbid both spellings, since a wide entry such as `::/2` holds every IPv4 address in that form.
+- **Should a forbidden file with no ranges be refused?** Today it forbids nothing, with no warning. That's also what a failed download looks like, or `--forbid banned > banned`, or one pipe that's named twice. Refusing it would stop a team that has nothing to forbid yet.
 - **What if an address is both wanted and forbidden?** No list can keep both promises, so the command refuses and names the lines. It doesn't let either file win.
 
 ## Rules that must always hold
@@ -19,10 +20,11 @@
 - A file name straight after `--forbid FILE` is refused, since it may have been meant as forbidden, unless it's the only wanted file.
 - A wanted range may be split over several entries. Ranges may overlap, repeat and come in any order.
 - The list is in order of address, with IPv4 first. Everything but the entries is a comment, so the output can be read back as a file of ranges.
-- A prefix isn't split unless that lets in fewer addresses, so the list may be shorter than the limit. One more entry may save nothing even though two more would.
+- A prefix isn't split unless that lets in fewer addresses, so the list may be shorter than the limit. "One more entry" means a limit that's one higher, and it may save nothing even though two more would.
 - A prefix may have a netmask or a host mask in place of its length, as ipaddress allows. `/0.0.0.0` and `/255.255.255.255` could be either, and are read as netmasks.
 - An IPv6 address with a zone, such as `fe80::1%eth0`, is refused, since an entry can't keep the zone.
 - The first file that has bad lines stops the run, and all of its bad lines are reported. Of several conflicts, only the one at the lowest address is.
+- If `--limit` is given twice, the last one counts.
 - If nothing is wanted, the list is empty and the exit code is 0, even with a limit of 0.
-- A line ends at LF, CR LF or a lone CR. One byte-order mark at the start of a file is ignored, and a comment needn't be UTF-8.
+- A line ends at LF, CR LF or a lone CR, so a comment runs on past a form feed or a Unicode line separator. One byte-order mark at the start of a file is ignored, and a comment needn't be UTF-8.
 - A refusal goes to standard error, and prints nothing on standard output.

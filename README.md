@@ -25,10 +25,11 @@ A file has one range on each line: an address, a prefix or `FIRST-LAST`. A `#` s
 |-|-|
 | 0 | The list was printed. |
 | 1 | The limit is too small, or an address is both wanted and forbidden. |
-| 2 | An option, a file or a line is wrong. |
+| 2 | An option, a file or a line is wrong, or the folder beside the command is missing. |
 | 3 | The output couldn't be written in full. |
+| 101 | The command crashed, or its Python process was killed. |
 
-With a limit of 10,000, it takes about 4 seconds for 100,000 ranges, and 40 seconds and 800 MB for a million.
+With a limit of 10,000, it takes about 5 seconds for 100,000 addresses or prefixes, and 40 seconds and 800 MB for a million. A `FIRST-LAST` range costs as much as the prefixes that make it up, which can be dozens in IPv4 and hundreds in IPv6. So 100,000 ranges like `10.0.0.1-10.0.0.254` take 45 seconds and 1.1 GB, and 10,000 that each span nearly a /64 take 40 seconds and 1.8 GB.
 
 ## What's proved
 The proofs run from the files' bytes to the printed text, except for what Python makes of each line. They hold for any number of files, any ranges and any limit.
@@ -44,7 +45,7 @@ The proofs run from the files' bytes to the printed text, except for what Python
 - Each entry is a prefix with no stray host bits, and no two overlap.
 - The count of extra addresses is exact, for each entry and in total.
 - No list of prefixes within the limit lets in fewer.
-- One more entry can save just the number that's given, and no more.
+- Raising the limit by one saves just the number that's given, and no more.
 - A limit is refused only if no list meets it, and the limit that's then given is the smallest that works.
 
 **Printing** (src/report.stet, src/prefixes.stet and src/main.stet)
