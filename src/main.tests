@@ -134,6 +134,34 @@ test "a missing file isn't taken for an empty one" with scenarios {
   })
 }
 
+fn empty_message(file: Str) -> Text {
+  "{file}: the file is empty; if that's intended, put a comment in it"
+}
+
+test "an empty forbidden file is refused" with scenarios {
+  with_tool(() => {
+    write_file("banned", "")
+    expect run_command("offices -n 1 --forbid banned")
+      == refusal(2, ["banned: the file is empty; if that's intended, put a comment in it"])
+  })
+}
+
+test "a wanted file of blank lines is refused, even with a byte-order mark" with scenarios {
+  with_tool(() => {
+    write_file("partner", "\u{feff} \t\r\n\n")
+    expect run_command("offices partner -n 5") == refusal(2, [empty_message("partner")])
+  })
+}
+
+test "an empty file is reported ahead of later files, a conflict and the limit" with scenarios {
+  with_tool(() => {
+    write_file("clash", "10.0.2.7\n")
+    write_file("feed", "\n")
+    expect run_command("offices -n 0 -f clash -f feed -f typos")
+      == refusal(2, [empty_message("feed")])
+  })
+}
+
 test "a wrong command line exits with 2" with scenarios {
   arguments = each("hosts", "-n 3", "hosts -n -1", "hosts -n many")
   with_tool(() => {

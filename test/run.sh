@@ -43,6 +43,14 @@ echo 203.0.113.0/24 > banned/b
 expect_exit 2 "$PROGRAM" wanted --limit 9 --forbid banned/*
 expect_text err 'is wanted or forbidden'
 
+# A download that fails leaves an empty pipe, and so does naming one pipe twice.
+true | expect_exit 2 "$PROGRAM" wanted --limit 2 --forbid /dev/stdin
+expect_text err '/dev/stdin: the file is empty'
+diff /dev/null out
+echo 203.0.113.0/24 | expect_exit 2 "$PROGRAM" /dev/stdin --limit 2 --forbid /dev/stdin
+expect_text err '/dev/stdin: the file is empty'
+echo '#' | expect_exit 0 "$PROGRAM" wanted --limit 2 --forbid /dev/stdin
+
 echo 10.0.0.1/24 > stray
 expect_exit 2 "$PROGRAM" stray --limit 1
 expect_text err 'stray:1: 10.0.0.1/24 has stray host bits'
