@@ -38,6 +38,11 @@ claim before io.write_stdout(text) {
   any cli.read<Options>(_, _, _, _, _) returned options { is_answer(text, options) }
 }
 
+// No list is printed if any file was empty.
+claim before io.write_stdout(_) {
+  every io.read(_, _) returned contents { not ranges.is_empty_file(contents) }
+}
+
 claim never uses Stdout except [io.write_stdout, cli.read, cli.report]
 
 // The text reports what `squeeze` made of these options' files, with their limit.
@@ -100,10 +105,20 @@ fn read_file(file: cli.File) -> List<Range> {
     }
   }
 
-  // It's refused only if it can't be read, or has a bad line.
+  // It's refused only if it can't be read, is empty or has a bad line.
   claim before ranges.parse(_, contents) { io.read returned contents }
-  claim fails == (io.read failed _ or ranges.parse failed _)
+  claim fails
+    == (io.read failed _
+      or ranges.parse failed _
+      or any io.read(_, _) returned contents { ranges.is_empty_file(contents) })
   claim if fails Failure { reason, .. } { reason == :bad_input }
+
+  // A file with no ranges is accepted if, and only if, it has a comment. It then adds nothing.
+  claim every io.read(_, _) returned contents {
+    if ranges.said_in_file(contents).size == 0 {
+      if contents.has('#') { succeeds and result.is_empty() } else { fails }
+    }
+  }
 
   contents = io.read(file.path()) catch e { fail failure(:bad_input, "{e.unquoted()}") }
   ranges.parse(file.text(), contents) catch BadLines { lines } {

@@ -162,6 +162,84 @@ test "an empty file is reported ahead of later files, a conflict and the limit" 
   })
 }
 
+test "an empty wanted file is reported ahead of a forbidden one, in any order" with scenarios {
+  with_tool(() => {
+    expect run_command("-f typos -n 9 empty") == refusal(2, [empty_message("empty")])
+  })
+}
+
+test "a file with a comment and no ranges is accepted" with scenarios {
+  expected = """
+    10.0.0.0/22         # 512 extra addresses
+    # 1 entry (limit 1), 512 extra addresses in all.
+    # One more entry would save 512 extra addresses.
+
+    """
+  with_tool(() => {
+    write_file("later", "\n  # No partners yet.\n")
+    write_file("banned", "#")
+    expect run_command("offices later -n 1 --forbid banned") == CommandResult { stdout: expected }
+  })
+}
+
+table LineKind | written: Str {
+  blank        | ""
+  spaces       | " \t\u{c}"
+  bare_comment | "#"
+  comment      | " # 10.0.1.0/24"
+  range        | "10.0.1.7"
+  typo         | "ten"
+}
+
+type LineKinds = List<LineKind> where it.size <= 3
+data Draft { has_mark: Bool, lines: LineKinds }
+
+// A file that's none is missing.
+type Drafts = List<Draft?> where it.size <= 2
+
+// Writes the file, and returns the messages that it should be refused with, if any.
+fn write_draft(name: Str, file: Draft?, line_end: Str) -> List<Text> {
+  draft = file else return ["{name}: no such file or folder"]
+  mark = if draft.has_mark { "\u{feff}" } else { "" }
+  write_file(name, mark + draft.lines.map(line => line.written).join(line_end))
+  if draft.lines.all(line => line is :blank | :spaces) { return [empty_message(name)] }
+
+  var messages = List<Text>()
+  for at, line in draft.lines {
+    if line == :typo {
+      messages.push("{name}:{at + 1}: ten isn't an address, a prefix or a range")
+    }
+  }
+
+  messages
+}
+
+test "the first missing, bad or empty file is reported, and comments alone change nothing" (
+  wanted: Drafts,
+  forbidden: Drafts,
+) with scenarios {
+  (line_end, limit) = each(("\n", 1), ("\r\n", 0), ("\r", 9))
+  with_tool(() => {
+    var messages = List<Text>(), all_files = "", files_with_ranges = ""
+    for at, file in wanted + forbidden {
+      problems = write_draft("d{at}", file, line_end)
+      if messages.is_empty() { messages = problems }
+
+      named = if at < wanted.size { " d{at}" } else { " -f d{at}" }
+      all_files.add(named)
+      if file is some(draft) and draft.lines.has(:range) { files_with_ranges.add(named) }
+    }
+
+    result = run_command("offices{all_files} -n {limit}")
+    if messages.is_empty() {
+      expect result.exit_code != 2
+        and result == run_command("offices{files_with_ranges} -n {limit}")
+    } else {
+      expect result == refusal(2, messages.map(message => message[..]))
+    }
+  })
+}
+
 test "a wrong command line exits with 2" with scenarios {
   arguments = each("hosts", "-n 3", "hosts -n -1", "hosts -n many")
   with_tool(() => {

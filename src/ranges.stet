@@ -38,6 +38,12 @@ pub spec fn said_in_file(contents: [u8]) -> List<List<u8>> {
   said_in(if text.starts_with(byte_order_mark) { text[byte_order_mark.size..] } else { text })
 }
 
+// Apart from a byte-order mark, the file has nothing but blank lines, or nothing at all.
+pub spec fn is_empty_file(contents: [u8]) -> Bool {
+  start = if contents.starts_with(byte_order_mark) { byte_order_mark.size } else { 0 }
+  every byte in contents[start..] { byte.is_space() }
+}
+
 fn lines_of(file: Str, contents: [u8]) -> List<Line> {
   // No line is skipped or changed, however it ends.
   claim result.map(line => line.text.bytes) == said_in_file(contents)
