@@ -4,7 +4,6 @@
 - **Should `--forbid banned wanted` be refused too?** It works, since that's the usual order of a command's arguments. But it looks just like `--forbid banned/*` with two matches and no wanted file, which lists the second match as wanted.
 - **Should an IPv6 address count for as much as an IPv4 one?** The spec counts addresses, so here it does, and both families share the one limit. IPv6 gaps are usually so much larger that a mixed list spends its entries on IPv6 first. To give each family its own share, run the command once for each.
 - **Is `::ffff:10.0.0.1` the same address as `10.0.0.1`?** Python's ipaddress says no, and so does this program. If the vendor says yes, forbid both spellings, since a wide entry such as `::/2` holds every IPv4 address in that form.
-- **Should a forbidden file with no ranges be refused?** Today it forbids nothing, with no warning. That's also what a failed download looks like, or `--forbid banned > banned`, or one pipe that's named twice. Refusing it would stop a team that has nothing to forbid yet.
 - **What if an address is both wanted and forbidden?** No list can keep both promises, so the command refuses and names the lines. It doesn't let either file win.
 
 ## Rules that must always hold
@@ -13,8 +12,10 @@
 3. The list never has more entries than my limit.
 4. The count of extra addresses is exact, for each entry and in total, and `--show-extra` lists just the addresses that were counted.
 5. No list within my limit lets in fewer extra addresses, and one more entry saves just what I'm told.
-6. I'm refused only if no list would do, and the limit that I'm then given is the smallest that works.
+6. Once my command line and files are accepted, I'm refused only if no list would do, and the limit that I'm then given is the smallest that works.
 7. A line that isn't a range, such as a prefix with stray host bits, is refused. It's never skipped or rounded.
+8. I never get a list if any file that I named is empty.
+9. A file that has only comments and blank lines, with at least one comment, is accepted and changes nothing in the list.
 
 ## Other rules
 - A file name straight after `--forbid FILE` is refused, since it may have been meant as forbidden, unless it's the only wanted file.
@@ -23,8 +24,9 @@
 - A prefix isn't split unless that lets in fewer addresses, so the list may be shorter than the limit. "One more entry" means a limit that's one higher, and it may save nothing even though two more would.
 - A prefix may have a netmask or a host mask in place of its length, as ipaddress allows. `/0.0.0.0` and `/255.255.255.255` could be either, and are read as netmasks.
 - An IPv6 address with a zone, such as `fe80::1%eth0`, is refused, since an entry can't keep the zone.
-- The first file that has bad lines stops the run, and all of its bad lines are reported. Of several conflicts, only the one at the lowest address is.
+- The first file that's unreadable, bad or empty stops the run, wanted files before forbidden ones, and ahead of any conflict or limit that's too small. All of its bad lines are reported. Of several conflicts, only the one at the lowest address is.
 - If `--limit` is given twice, the last one counts.
-- If nothing is wanted, the list is empty and the exit code is 0, even with a limit of 0.
+- If the wanted files have only comments, the list is empty and the exit code is 0, even with a limit of 0.
 - A line ends at LF, CR LF or a lone CR, so a comment runs on past a form feed or a Unicode line separator. One byte-order mark at the start of a file is ignored, and a comment needn't be UTF-8.
+- A blank line may have spaces, tabs and form feeds. One with any other space, such as a no-break space, is a bad line.
 - A refusal goes to standard error, and prints nothing on standard output.

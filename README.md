@@ -21,11 +21,13 @@ A file has one range on each line: an address, a prefix or `FIRST-LAST`. A `#` s
 
 `--show-extra` also lists the extra addresses under each entry. You can name several wanted files, and repeat `--forbid`. Each `--forbid` takes just one file, so `wanted.txt --forbid banned/*` is refused if the pattern matches several. Name the wanted files first, or after `--`.
 
+An empty file or pipe is refused, whether it's wanted or forbidden, since that's what a failed download leaves. It's empty if it has nothing but blank lines, apart from a byte-order mark. If you have nothing to list yet, put a comment in it, even a bare `#`. **A download that's cut off partway can't be told from a shorter list,** so check that it finished.
+
 | Exit code | Meaning |
 |-|-|
 | 0 | The list was printed. |
 | 1 | The limit is too small, or an address is both wanted and forbidden. |
-| 2 | An option, a file or a line is wrong, or the folder beside the command is missing. |
+| 2 | An option, a file or a line is wrong, a file is empty, or the folder beside the command is missing. |
 | 3 | The output couldn't be written in full. |
 | 101 | The command crashed, or its Python process was killed. |
 
@@ -37,8 +39,9 @@ The proofs run from the files' bytes to the printed text, except for what Python
 **Reading** (src/main.stet, src/ranges.stet and src/policy.stet)
 - Every file that's named is read, and Python is given every line that isn't blank or just a comment.
 - The wanted addresses are just those that Python read in the wanted files, and likewise the forbidden ones.
-- If a file can't be read, or Python refuses one of its lines, no list is printed.
+- If a file can't be read, or is empty, or Python refuses one of its lines, no list is printed.
 - Otherwise the files are refused if, and only if, some address is both wanted and forbidden.
+- A file with no ranges is accepted if, and only if, it has a comment, and then it adds no address.
 
 **Choosing** (`squeeze` in src/allowlist.stet)
 - Every wanted address is covered and no forbidden one is, by no more entries than the limit.
@@ -57,7 +60,7 @@ The proofs run from the files' bytes to the printed text, except for what Python
 ## What's only tested
 - What Python makes of a line, which includes refusing stray host bits. The tests compare it with a separate parser, on a stray bit in each position for each length, netmask and host mask, and on thousands of typos.
 - Reading the command line, so which files count as wanted or forbidden, and what the limit is.
-- The messages on standard error, including the files and lines that they name, and which of the exit codes 1, 2 and 3 a failure gets.
+- The messages on standard error, including the files and lines that they name, which of several faults is reported, and which of the exit codes 1, 2 and 3 a failure gets.
 - That a run finishes without a panic. The proofs are about the runs that do.
 
 Python runs in a sandbox, and the shape of its answers is checked on every call: there's one for each line, and a range's ends are in order and of one family.

@@ -121,6 +121,14 @@ fn read_file(file: cli.File) -> List<Range> {
   }
 
   contents = io.read(file.path()) catch e { fail failure(:bad_input, "{e.unquoted()}") }
+  proof ranges.empty_or_commented(contents)
+  if ranges.is_empty(contents) {
+    fail failure(
+      :bad_input,
+      "{file.text()}: the file is empty; if that's intended, put a comment in it",
+    )
+  }
+
   ranges.parse(file.text(), contents) catch BadLines { lines } {
     fail Failure { reason: :bad_input, messages: lines.map(bad => "{bad.line} {bad.reason}") }
   }

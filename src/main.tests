@@ -65,14 +65,16 @@ test "--show-extra lists them under an IPv6 entry too" with scenarios {
   })
 }
 
-test "an empty file gives an empty list" with scenarios {
+test "wanted files with only comments give an empty list" with scenarios {
+  limit = each(0, 5)
   expected = """
-    # 0 entries (limit 5), 0 extra addresses in all.
+    # 0 entries (limit {limit}), 0 extra addresses in all.
     # One more entry would save 0 extra addresses.
 
     """
   with_tool(() => {
-    expect run_command("empty -n 5") == CommandResult { stdout: expected }
+    write_file("wanted", "# Nobody yet.\n")
+    expect run_command("wanted -n {limit}") == CommandResult { stdout: expected }
   })
 }
 
@@ -259,7 +261,7 @@ test "a second file after one --forbid isn't taken for a wanted one" with scenar
 
 test "after --, every file is wanted, whatever its name" with scenarios {
   with_tool(() => {
-    write_file("-f", "")
+    write_file("-f", "#")
     result = run_command("-n 9 -f guests -- -f offices hosts")
     expect result.exit_code == 0 and result == run_command("offices hosts -n 9 -f guests")
   })
@@ -351,12 +353,16 @@ fn runs(hosts: [Host], is_chosen: fn(Host) -> Bool) -> List<Text> {
   found
 }
 
+fn write_runs(name: Str, lines: [Text], line_end: Str) {
+  write_file(name, if lines.is_empty() { "# None." } else { lines.join(line_end) })
+}
+
 // Returns the arguments that name the files.
 fn write_files(hosts: [Host]) -> Text {
   var wanted = List<Text>(), forbidden = List<Text>()
   for number, line_end in ["\n", "\r\n", "\r", " # note\n\n"] {
-    write_file("w{number}", runs(hosts, host => host.listing == :wanted(number)).join(line_end))
-    write_file("f{number}", runs(hosts, host => host.listing == :forbidden(number)).join(line_end))
+    write_runs("w{number}", runs(hosts, host => host.listing == :wanted(number)), line_end)
+    write_runs("f{number}", runs(hosts, host => host.listing == :forbidden(number)), line_end)
     wanted.push("w{number}")
     forbidden.push("-f f{number}")
   }

@@ -44,6 +44,12 @@ pub spec fn is_empty_file(contents: [u8]) -> Bool {
   every byte in contents[start..] { byte.is_space() }
 }
 
+pub fn is_empty(contents: [u8]) -> Bool {
+  claim result == is_empty_file(contents)
+
+  (contents.strip_prefix(byte_order_mark) else contents).trim().is_empty()
+}
+
 fn lines_of(file: Str, contents: [u8]) -> List<Line> {
   // No line is skipped or changed, however it ends.
   claim result.map(line => line.text.bytes) == said_in_file(contents)
