@@ -250,12 +250,41 @@ test "a wrong command line exits with 2" with scenarios {
   })
 }
 
+fn unclear_message(file: Str) -> Text {
+  "can't tell if {file} is wanted or forbidden. Give each forbidden file its own"
+    + " --forbid, and name the wanted files first or after -- (see --help)"
+}
+
 // The shell turns `--forbid banned/*` into words like these.
 test "a second file after one --forbid isn't taken for a wanted one" with scenarios {
-  message = "can't tell if printer is wanted or forbidden. Give each forbidden file its own"
-    + " --forbid, and name the wanted files first or after -- (see --help)"
   with_tool(() => {
-    expect run_command("offices -n 9 --forbid guests printer") == refusal(2, [message])
+    expect run_command("offices -n 9 --forbid guests printer")
+      == refusal(2, [unclear_message("printer")])
+  })
+}
+
+test "a file straight after a forbidden one is refused, even if no other is wanted" with scenarios {
+  with_tool(() => {
+    write_file("banned/a", "10.0.1.0/24\n")
+    write_file("banned/b", "10.0.9.0/24\n")
+    expect run_command("-n 3 --forbid banned/a banned/b")
+      == refusal(2, [unclear_message("banned/b")])
+    expect run_command("--forbid=banned/a offices -n 3") == refusal(2, [unclear_message("offices")])
+  })
+}
+
+test "a wanted file may follow a forbidden one after --" with scenarios {
+  expected = """
+    10.0.0.0/24         # 0 extra addresses
+    10.0.2.0/23         # 128 extra addresses
+    # 2 entries (limit 2), 128 extra addresses in all.
+    # One more entry would save 128 extra addresses.
+
+    """
+  with_tool(() => {
+    write_file("wanted", "10.0.0.0/24\n10.0.2.0/24\n10.0.3.0/25\n")
+    write_file("banned", "10.0.1.0/24\n")
+    expect run_command("-n 2 --forbid banned -- wanted") == CommandResult { stdout: expected }
   })
 }
 

@@ -42,6 +42,8 @@ cp forbidden banned/a
 echo 203.0.113.0/24 > banned/b
 expect_exit 2 "$PROGRAM" wanted --limit 9 --forbid banned/*
 expect_text err 'is wanted or forbidden'
+expect_exit 2 "$PROGRAM" --limit 9 --forbid banned/*
+expect_text err 'is wanted or forbidden'
 
 # A download that fails leaves an empty pipe, and so does naming one pipe twice.
 true | expect_exit 2 "$PROGRAM" wanted --limit 2 --forbid /dev/stdin
