@@ -299,7 +299,7 @@ test "after --, every file is wanted, whatever its name" with scenarios {
 // A part of a command line, by what its author means. `forbidden` is one option, and the files that
 // a pattern or a variable gave it.
 type FileCount = Int where 1 <= it <= 3
-type Part = wanted | forbidden(Spelling, FileCount)
+type Part = wanted | forbidden(Spelling, FileCount) | limit | show_extra
 type Parts = List<Part> where it.size <= 5
 
 table Spelling | option: Str {
@@ -314,33 +314,47 @@ fn write_part(at: Int, part: Part) -> Text {
   (option, count) = match part {
     :wanted => ("", 1)
     :forbidden(spelling, files) => (spelling.option, files)
+    :limit => ("-n 99", 0)
+    :show_extra => ("--show-extra", 0)
   }
 
   for file in 0..count { write_file("p{at}.{file}", "10.0.{at}.{file}") }
   option + List.filled_by(count, file => "p{at}.{file}").join(" ")
 }
 
+// Returns the first file whose name comes straight after a forbidden file's.
+fn first_unclear(parts: [Part]) -> Text? {
+  for at, part in parts {
+    :forbidden(_, count) = part else continue
+    if count > 1 { return "p{at}.1" }
+    if parts.get(at + 1) is some(:wanted) { return "p{at + 1}.0" }
+  }
+
+  none
+}
+
 test "however the files are named, the list has the wanted ones and no other" (
   before: Parts,
   after: Parts,
 ) with scenarios {
-  parts = before + [Part.wanted] + after
+  // The wanted file may come between the others, or after --, or be left out.
+  place = each("between", "after --", "left out")
+  var parts = if place == "between" { before + [Part.wanted] + after } else { before + after }
+  parts.insert(each(0, before.size, parts.size), :limit)
+  unclear = first_unclear(parts)
+  if place == "after --" { parts.push(:wanted) }
   wanted = List.filled_by(parts.size, at => at).filter(at => parts[at] == :wanted)
-  limit_at = each(0, before.size, parts.size)
-
-  // Among several wanted files, one that follows a forbidden file looks like a second of those.
-  is_unclear = parts.any(part => part is :forbidden(_, count) and count > 1)
-    or wanted.size > 1 and wanted.any(at => at > 0 and at != limit_at and parts[at - 1] != :wanted)
 
   with_tool(() => {
     var words = List.filled_by(parts.size, at => write_part(at, parts[at]))
-    words.insert(limit_at, "-n 99")
+    if place == "after --" { words.insert(words.size - 1, "--") }
     result = run_command(words.join(" "))
-    listed = entries_in(result.stdout).map(entry => "{entry}")
-    if is_unclear {
-      expect (listed, result.exit_code) == ([], 2)
+    if unclear is some(name) {
+      expect result == refusal(2, [unclear_message(name)])
     } else {
-      expect (listed, result.exit_code) == (wanted.map(at => "10.0.{at}.0/32"), 0)
+      listed = entries_in(result.stdout).map(entry => "{entry}")
+      expect listed == wanted.map(at => "10.0.{at}.0/32")
+      expect result.exit_code == if wanted.is_empty() { 2 } else { 0 }
     }
   })
 }
