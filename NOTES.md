@@ -1,7 +1,6 @@
 # Notes
 
 ## Open questions
-- **Should `--forbid banned wanted` be refused too?** It works, since that's the usual order of a command's arguments. But it looks just like `--forbid banned/*` with two matches and no wanted file, which lists the second match as wanted.
 - **Should an IPv6 address count for as much as an IPv4 one?** The spec counts addresses, so here it does, and both families share the one limit. IPv6 gaps are usually so much larger that a mixed list spends its entries on IPv6 first. To give each family its own share, run the command once for each.
 - **Is `::ffff:10.0.0.1` the same address as `10.0.0.1`?** Python's ipaddress says no, and so does this program. If the vendor says yes, forbid both spellings, since a wide entry such as `::/2` holds every IPv4 address in that form.
 - **What if an address is both wanted and forbidden?** No list can keep both promises, so the command refuses and names the lines. It doesn't let either file win.
@@ -16,9 +15,9 @@
 7. A line that isn't a range, such as a prefix with stray host bits, is refused. It's never skipped or rounded.
 8. I never get a list if any file that I named is empty.
 9. A file that has only comments and blank lines, with at least one comment, is accepted and changes nothing in the list.
+10. A file that I name straight after `--forbid FILE` is never taken as wanted.
 
 ## Other rules
-- A file name straight after `--forbid FILE` is refused, since it may have been meant as forbidden, unless it's the only wanted file.
 - A wanted range may be split over several entries. Ranges may overlap, repeat and come in any order.
 - The list is in order of address, with IPv4 first. Everything but the entries is a comment, so the output can be read back as a file of ranges.
 - A prefix isn't split unless that lets in fewer addresses, so the list may be shorter than the limit. "One more entry" means a limit that's one higher, and it may save nothing even though two more would.

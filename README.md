@@ -19,7 +19,7 @@ A file has one range on each line: an address, a prefix or `FIRST-LAST`. A `#` s
     $ out/allowlist wanted.txt --forbid forbidden.txt --limit 2
     allowlist: a limit of 2 can't be met; the smallest limit that works is 3
 
-`--show-extra` also lists the extra addresses under each entry. You can name several wanted files, and repeat `--forbid`. Each `--forbid` takes just one file, so `wanted.txt --forbid banned/*` is refused if the pattern matches several. Name the wanted files first, or after `--`.
+`--show-extra` also lists the extra addresses under each entry. You can name several wanted files, and repeat `--forbid`. Each `--forbid` takes just one file, and **a file name straight after `--forbid FILE` is always refused,** however the option is spelled. So `--forbid banned/*` is refused if the pattern matches several, and so is `--forbid banned wanted`. Name the wanted files first, after another option, or after `--`.
 
 An empty file or pipe is refused, whether it's wanted or forbidden, since that's what a failed download leaves. It's empty if it has nothing but blank lines, apart from a byte-order mark. If you have nothing to list yet, put a comment in it, even a bare `#`. **A download that's cut off partway can't be told from a shorter list,** so check that it finished.
 
@@ -59,7 +59,7 @@ The proofs run from the files' bytes to the printed text, except for what Python
 
 ## What's only tested
 - What Python makes of a line, which includes refusing stray host bits. The tests compare it with a separate parser, on a stray bit in each position for each length, netmask and host mask, and on thousands of typos.
-- Reading the command line, so which files count as wanted or forbidden, and what the limit is.
+- Reading the command line, so which files count as wanted or forbidden, that a name straight after `--forbid FILE` is refused, and what the limit is.
 - The messages on standard error, including the files and lines that they name, which of several faults is reported, and which of the exit codes 1, 2 and 3 a failure gets.
 - That a run finishes without a panic. The proofs are about the runs that do.
 

@@ -83,10 +83,9 @@ fn read_options() -> Options {
 
   options = cli.read<Options>("allowlist")
 
-  // `--forbid banned/*` would forbid one file and let the others in. `--forbid banned wanted` is
-  // accepted, since no other file could be the wanted one.
+  // `--forbid banned/*` would forbid one file and let the others in.
   arguments: List<Text> = Env.args().map(argument => "{argument}")
-  if options.wanted.size > 1 and operand_after_forbid(arguments) is some(name) {
+  if operand_after_forbid(arguments) is some(name) {
     fail cli.invalid(
       "allowlist",
       "can't tell if {name} is wanted or forbidden. Give each forbidden file its own --forbid, and name the wanted files first or after --",
