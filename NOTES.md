@@ -1,9 +1,7 @@
 # Notes
 
 ## Open questions
-- **Should an IPv6 address count for as much as an IPv4 one?** The spec counts addresses, so here it does, and both families share the one limit. IPv6 gaps are usually so much larger that a mixed list spends its entries on IPv6 first. To give each family its own share, run the command once for each.
-- **Is `::ffff:10.0.0.1` the same address as `10.0.0.1`?** Python's ipaddress says no, and so does this program. If the vendor says yes, forbid both spellings, since a wide entry such as `::/2` holds every IPv4 address in that form.
-- **What if an address is both wanted and forbidden?** No list can keep both promises, so the command refuses and names the lines. It doesn't let either file win.
+None.
 
 ## Rules that must always hold
 1. Every address that I want is covered.
@@ -18,6 +16,9 @@
 10. A file that I name straight after `--forbid FILE` is never taken as wanted.
 
 ## Other rules
+- An IPv6 address counts for as much as an IPv4 one, and both families share the one limit. IPv6 gaps are usually so much larger that a mixed list spends its entries on IPv6 first. To give each family its own share, run the command once for each.
+- `::ffff:10.0.0.1` and `10.0.0.1` are different addresses.
+- An address that's both wanted and forbidden is refused, and the message names both lines. Neither file wins.
 - A wanted range may be split over several entries. Ranges may overlap, repeat and come in any order.
 - The list is in order of address, with IPv4 first. Everything but the entries is a comment, so the output can be read back as a file of ranges.
 - A prefix isn't split unless that lets in fewer addresses, so the list may be shorter than the limit. "One more entry" means a limit that's one higher, and it may save nothing even though two more would.

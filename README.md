@@ -23,6 +23,8 @@ A file has one range on each line: an address, a prefix or `FIRST-LAST`. A `#` s
 
 An empty file or pipe is refused, whether it's wanted or forbidden, since that's what a failed download leaves. It's empty if it has nothing but blank lines, apart from a byte-order mark. If you have nothing to list yet, put a comment in it, even a bare `#`. **A download that's cut off partway can't be told from a shorter list,** so check that it finished.
 
+**`::ffff:10.0.0.1` and `10.0.0.1` are different addresses here,** so forbidding one doesn't forbid the other. A wide IPv6 entry can hold IPv4 addresses in that form, and `::/2` holds them all. If your vendor treats the two as the same, forbid both.
+
 | Exit code | Meaning |
 |-|-|
 | 0 | The list was printed. |
