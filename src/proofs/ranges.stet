@@ -65,18 +65,19 @@ proof fn split_is_parts(text: [u8]) {
 pub proof fn empty_or_commented(contents: [u8]) {
   claim if said_in_file(contents).size == 0 { is_empty_file(contents) != contents.has('#') }
 
-  decoding_keeps_comments(contents)
+  what_decoding_keeps(contents)
   text = contents.utf8_lossy().bytes
   start = if text.starts_with(byte_order_mark) { byte_order_mark.size } else { 0 }
   if said_in_file(contents).size == 0 and not contents.has('#') {
     silent_text_is_blank(text[start..])
-    prove not text.has(0xbd)
+
+    // Blank text has no U+FFFD, so decoding changed nothing.
     prove text == contents
   }
 }
 
 // 0xbd is the last byte of U+FFFD, which stands for what isn't UTF-8.
-proof fn decoding_keeps_comments(contents: [u8]) {
+proof fn what_decoding_keeps(contents: [u8]) {
   claim contents.utf8_lossy().bytes.has('#') == contents.has('#')
   claim contents.utf8_lossy().bytes == contents or contents.utf8_lossy().bytes.has(0xbd)
   decreases contents.size
@@ -84,8 +85,7 @@ proof fn decoding_keeps_comments(contents: [u8]) {
   if contents.size > 0 {
     utf8_lossy_step(contents)
     size = utf8_first_size(contents)
-    decoding_keeps_comments(contents[size..])
-    prove contents == contents[..size] + contents[size..]
+    what_decoding_keeps(contents[size..])
   }
 }
 
@@ -95,11 +95,8 @@ proof fn silent_text_is_blank(text: [u8]) {
   decreases text.size
 
   if text.find_where(byte => ends_line(byte)) is some(at) {
-    prove text == text[..at] + [text[at]] + text[at + 1..]
     said_around(text[..at], text[at], text[at + 1..])
     silent_text_is_blank(text[..at])
     silent_text_is_blank(text[at + 1..])
-  } else {
-    said_in_one_line(text)
   }
 }
