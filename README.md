@@ -43,7 +43,7 @@ The proofs run from the files' bytes to the printed text, except for what Python
 - The wanted addresses are just those that Python read in the wanted files, and likewise the forbidden ones.
 - If a file can't be read, or is empty, or Python refuses one of its lines, no list is printed.
 - Otherwise the files are refused if, and only if, some address is both wanted and forbidden.
-- A file with no ranges is accepted if, and only if, it has a comment, and then it adds no address.
+- A file of only comments and blank lines is accepted if it has at least one comment, and it adds no address.
 
 **Choosing** (`squeeze` in src/allowlist.stet)
 - Every wanted address is covered and no forbidden one is, by no more entries than the limit.

@@ -112,7 +112,7 @@ fn read_file(file: cli.File) -> List<Range> {
       or any io.read(_, _) returned contents { ranges.is_empty_file(contents) })
   claim if fails Failure { reason, .. } { reason == :bad_input }
 
-  // A file with no ranges is accepted if, and only if, it has a comment. It then adds nothing.
+  // A file of only comments and blank lines adds nothing, and needs a comment to be accepted.
   claim every io.read(_, _) returned contents {
     if ranges.said_in_file(contents).size == 0 {
       if contents.has('#') { succeeds and result.is_empty() } else { fails }
