@@ -6,26 +6,29 @@ None.
 ## Rules that must always hold
 1. Every address that I want is covered.
 2. No address that I forbid is ever covered.
-3. The list never has more entries than my limit.
+3. Every entry has an allowed length, and the list is within every limit that I gave.
 4. The count of extra addresses is exact, for each entry and in total, and `--show-extra` lists just the addresses that were counted.
-5. No list within my limit lets in fewer extra addresses, and one more entry saves just what I'm told.
-6. Once my command line and files are accepted, I'm refused only if no list would do, and the limit that I'm then given is the smallest that works.
+5. No list on those terms lets in fewer extra addresses, or as few with fewer entries, and one more entry saves just what I'm told.
+6. Once my command line and files are accepted, I'm refused only if no list would do, and each limit that I'm then given is the smallest that works.
 7. A line that isn't a range, such as a prefix with stray host bits, is refused. It's never skipped or rounded.
 8. I never get a list if any file that I named is empty.
 9. A file that has only comments and blank lines, with at least one comment, is accepted and changes nothing in the list.
 10. A file that I name straight after `--forbid FILE` is never taken as wanted.
 
 ## Other rules
-- An IPv6 address counts for as much as an IPv4 one, and both families share the one limit. IPv6 gaps are usually so much larger that a mixed list spends its entries on IPv6 first. To give each family its own share, run the command once for each.
+- An IPv6 address counts for as much as an IPv4 one, and both families share `--limit`. A family's own limit caps its entries, and reserves none for it.
 - `::ffff:10.0.0.1` and `10.0.0.1` are different addresses.
 - An address that's both wanted and forbidden is refused, and the message names both lines. Neither file wins.
 - A wanted range may be split over several entries. Ranges may overlap, repeat and come in any order.
 - The list is in order of address, with IPv4 first. Everything but the entries is a comment, so the output can be read back as a file of ranges.
-- A prefix isn't split unless that lets in fewer addresses, so the list may be shorter than the limit. "One more entry" means a limit that's one higher, and it may save nothing even though two more would.
+- The list may be shorter than the limit. "One more entry" raises `--limit` by one, along with any limit of whichever family then saves more. It may save nothing even though two more would.
 - A prefix may have a netmask or a host mask in place of its length, as ipaddress allows. `/0.0.0.0` and `/255.255.255.255` could be either, and are read as netmasks.
 - An IPv6 address with a zone, such as `fe80::1%eth0`, is refused, since an entry can't keep the zone.
-- The first file that's unreadable, bad or empty stops the run, wanted files before forbidden ones, and ahead of any conflict or limit that's too small. All of its bad lines are reported. Of several conflicts, only the one at the lowest address is.
-- If `--limit` is given twice, the last one counts.
+- The first file that's unreadable, bad or empty stops the run, wanted files before forbidden ones, and ahead of any refusal with exit code 1. All of its bad lines are reported. Of several conflicts, only the one at the lowest address is.
+- After a conflict comes a wanted address whose every allowed entry holds a forbidden one. The message is about the lowest such address, and the lowest forbidden one in its narrowest allowed entry, and names the first line that has each.
+- Last, each limit that's too small gets a line: IPv4's, IPv6's, then `--limit`. Raising each to its number gives a list.
+- If a limit or a list of lengths is given twice, the last one counts, and the earlier one isn't checked.
+- A length is plain digits. It may have leading zeros, but no sign or spaces.
 - If the wanted files have only comments, the list is empty and the exit code is 0, even with a limit of 0.
 - A line ends at LF, CR LF or a lone CR, so a comment runs on past a form feed or a Unicode line separator. One byte-order mark at the start of a file is ignored, and a comment needn't be UTF-8.
 - A blank line may have spaces, tabs and form feeds. One with any other space, such as a no-break space, is a bad line.
