@@ -1,5 +1,6 @@
 // Squeezes what's wanted into a limited number of entries.
-import ./policy { Candidate, Entry, Policy, are_in_order, total_extra }
+import ./policy { Candidate, Entry, Policy, are_in_order }
+import ./scores
 import ./search { Table }
 import ./tree { Tree }
 import ./wide { Wide }
@@ -29,6 +30,11 @@ pub fn squeeze(policy: Policy, limit: Size) -> Allowlist {
   // No list does better.
   claim if succeeds { policy.needs_at_least(result.extra.value(), limit) }
 
+  // Nor does a shorter list do as well.
+  claim if succeeds {
+    policy.needs_at_least(result.extra.value() + 1, result.entries.size - 1)
+  }
+
   // One more entry can save just what it says, and no more.
   claim if succeeds {
     policy.can_reach(result.extra.value() - result.saving.value(), limit + 1)
@@ -53,29 +59,19 @@ pub fn squeeze(policy: Policy, limit: Size) -> Allowlist {
     fail LimitTooSmall { smallest: tree.fewest }
   }
 
-  budget = min(limit, tree.most)
-  next_budget = min(limit + 1, tree.most)
-  table = Table.of(tree, budget, next_budget)
+  table = Table.of(tree, limit, limit + 1)
   proof table.is_unbeaten(tree, policy, limit)
   proof table.is_unbeaten(tree, policy, limit + 1)  // So no larger saving is possible.
 
-  entries = search.choose(tree, table, budget)
+  best = scores.best(table.steps, limit) else panic("the limit is large enough")
+  entries = search.choose(tree, table, best)
   proof policy.extras_add_up(entries, 1 << 129)
 
   // The list for one more entry shows that the saving can be had.
-  next_entries = search.choose(tree, table, next_budget)
+  next = scores.best(table.steps, limit + 1) else panic("the limit is large enough")
+  next_entries = search.choose(tree, table, next)
   proof policy.extras_add_up(next_entries, 1 << 129)
   proof policy.allowed_cover_is_kept(next_entries)
 
-  extra = total_of(entries)
-  Allowlist { entries, extra, saving: extra.minus(total_of(next_entries)) }
-}
-
-fn total_of(entries: [Entry]) -> Wide {
-  claim result.value() == total_extra(entries)
-
-  var total = wide.zero
-  for entry in entries { total = total.plus(entry.extra) }
-
-  total
+  Allowlist { entries, extra: best.extra, saving: best.extra.minus(next.extra) }
 }

@@ -27,6 +27,11 @@ test "an entry that would save nothing isn't spent" {
   expect summary(corners, 2) == "10.0.0.0/24+252 = 252, saves 126"
 }
 
+test "of the lists that let in equally few, the shortest is chosen" {
+  expect summary("10.0.0.0 10.0.0.4 10.0.0.18 10.0.0.21 10.0.0.26 10.0.0.30", 4)
+    == "10.0.0.0/32+0 10.0.0.4/32+0 10.0.0.16/28+12 = 12, saves 6"
+}
+
 test "a generous limit gives the wanted addresses alone" {
   expect summary("10.0.0.1-10.0.0.3 10.0.0.2", each(2, 3, 1 << 56))
     == "10.0.0.1/32+0 10.0.0.2/31+0 = 0, saves 0"
@@ -91,6 +96,7 @@ test "agrees with trying every list" (world: [Mark; 16]) {
     least = least_extra(world, 0, limit) else panic("the limit is large enough")
     next = least_extra(world, 0, limit + 1) else panic("the limit is large enough")
     expect list.entries.size <= limit
+    expect list.entries.is_empty() or least_extra(world, 0, list.entries.size - 1) != least
     expect (list.extra, list.saving) == (wide_of(least), wide_of(least - next))
 
     var covered = List<Mark>()
