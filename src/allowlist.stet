@@ -1,6 +1,8 @@
 // Squeezes what's wanted into a limited number of entries.
+import ./limits { Limits, count_in }
 import ./policy { Candidate, Entry, Policy, are_in_order }
-import ./scores
+import ./prefixes { Family }
+import ./scores { Score, Split }
 import ./search { Table }
 import ./tree { Tree }
 import ./wide { Wide }
@@ -8,15 +10,30 @@ import ./wide { Wide }
 pub data Allowlist {
   entries: List<Entry>,
   extra: Wide,   // the addresses that it covers and that aren't wanted
-  saving: Wide,  // how many fewer there would be if the limit were one higher
+  saving: Wide,  // how many fewer there would be with one more entry, in the family that gains most
 }
 
-pub data LimitTooSmall { smallest: Size }
+// A limit that's too small. It's the whole list's if it has no family.
+pub data Shortfall { family: Family?, limit: Size, smallest: Wide }
+pub data LimitsTooSmall { shortfalls: List<Shortfall> }
 
-pub fn squeeze(policy: Policy, limit: Size) -> Allowlist {
-  // Every wanted address is covered and no forbidden one is, within the limit.
+// The entries meet this limit as it was given, or have just the number that it's to be raised to.
+spec fn is_met_once_raised(
+  limits: Limits,
+  family: Family?,
+  shortfalls: [Shortfall],
+  entries: [Entry],
+) -> Bool {
+  count = count_in(entries, family)
+  (if limits.on(family) is some(limit) { count <= limit }) or any shortfall in shortfalls {
+    shortfall.family == family and shortfall.smallest.value() == count
+  }
+}
+
+pub fn squeeze(policy: Policy, limits: Limits) -> Allowlist {
+  // Every wanted address is covered and no forbidden one is, within every limit.
   claim if succeeds {
-    policy.is_kept_by(result.entries) and result.entries.size <= limit
+    policy.is_kept_by(result.entries) and limits.are_met_by(result.entries, none)
   }
 
   // The counts are exact, and no address is under two entries.
@@ -28,50 +45,95 @@ pub fn squeeze(policy: Policy, limit: Size) -> Allowlist {
   claim if succeeds { result.extra.value() == policy.extra_under(result.entries) }
 
   // No list does better.
-  claim if succeeds { policy.needs_at_least(result.extra.value(), limit) }
+  claim if succeeds { limits.need_at_least(policy, result.extra.value(), none) }
 
   // Nor does a shorter list do as well.
   claim if succeeds {
-    policy.needs_at_least(result.extra.value() + 1, result.entries.size - 1)
+    every other: Candidate {
+      if policy.is_kept_by(other.entries)
+          and limits.are_met_by(other.entries, none)
+          and other.entries.size < result.entries.size {
+        policy.extra_under(other.entries) > result.extra.value()
+      }
+    }
   }
 
-  // One more entry can save just what it says, and no more.
+  // One more entry can save just what it says in one family, and no more in either.
   claim if succeeds {
-    policy.can_reach(result.extra.value() - result.saving.value(), limit + 1)
-      and policy.needs_at_least(result.extra.value() - result.saving.value(), limit + 1)
+    extra = result.extra.value() - result.saving.value()
+    (limits.can_reach(policy, extra, :v4) or limits.can_reach(policy, extra, :v6))
+      and limits.need_at_least(policy, extra, :v4)
+      and limits.need_at_least(policy, extra, :v6)
   }
 
-  // A refusal gives the smallest limit that works, which is above the one that was asked for.
-  claim if fails LimitTooSmall { smallest } {
-    limit < smallest
-      and (any other: Candidate {
-        policy.is_kept_by(other.entries) and other.entries.size == smallest
-      })
-      and (every other: Candidate {
-        if policy.is_kept_by(other.entries) { other.entries.size >= smallest }
-      })
+  // A refusal names limits that were given, each with a larger number that no list can go below.
+  claim if fails LimitsTooSmall { shortfalls } {
+    shortfalls.size > 0 and every shortfall in shortfalls {
+      limits.on(shortfall.family) == shortfall.limit
+        and shortfall.limit < shortfall.smallest.value()
+        and every other: Candidate {
+          if policy.is_kept_by(other.entries) {
+            count_in(other.entries, shortfall.family) >= shortfall.smallest.value()
+          }
+        }
+    }
   }
 
-  tree = Tree.of(policy) else return Allowlist { entries: [], extra: wide.zero, saving: wide.zero }
-
-  if limit < tree.fewest {
-    proof tree.fewest_is_smallest(policy)
-    fail LimitTooSmall { smallest: tree.fewest }
+  // Raising just those limits to their numbers gives a list.
+  claim if fails LimitsTooSmall { shortfalls } {
+    any other: Candidate {
+      policy.is_kept_by(other.entries)
+        and is_met_once_raised(limits, :v4, shortfalls, other.entries)
+        and is_met_once_raised(limits, :v6, shortfalls, other.entries)
+        and is_met_once_raised(limits, none, shortfalls, other.entries)
+    }
   }
 
-  table = Table.of(tree, limit, limit + 1)
-  proof table.is_unbeaten(tree, policy, limit)
-  proof table.is_unbeaten(tree, policy, limit + 1)  // So no larger saving is possible.
+  v4 = Tree.of(policy, :v4)
+  v6 = Tree.of(policy, :v6)
+  check_limits(limits, wide.of(v4.fewest), wide.of(v6.fewest))
 
-  best = scores.best(table.steps, limit) else panic("the limit is large enough")
-  entries = search.choose(tree, table, best)
-  proof policy.extras_add_up(entries, 1 << 129)
+  v4_table = family_table(v4, v6, limits.v4, limits.total)
+  v6_table = family_table(v6, v4, limits.v6, limits.total)
+  best = share(v4_table, v6_table, limits, none)
+  with_v4 = share(v4_table, v6_table, limits, :v4)
+  with_v6 = share(v4_table, v6_table, limits, :v6)
 
-  // The list for one more entry shows that the saving can be had.
-  next = scores.best(table.steps, limit + 1) else panic("the limit is large enough")
-  next_entries = search.choose(tree, table, next)
-  proof policy.extras_add_up(next_entries, 1 << 129)
-  proof policy.allowed_cover_is_kept(next_entries)
+  Allowlist {
+    entries: search.choose(v4, v4_table, best.left) + search.choose(v6, v6_table, best.right),
+    extra: best.total.extra,
+    saving: best.total.extra.minus(min(with_v4.total.extra, with_v6.total.extra)),
+  }
+}
 
-  Allowlist { entries, extra: best.extra, saving: best.extra.minus(next.extra) }
+fn check_limits(limits: Limits, v4_fewest: Wide, v6_fewest: Wide) {
+  shortfalls = shortfall_of(limits, :v4, v4_fewest)
+    + shortfall_of(limits, :v6, v6_fewest)
+    + shortfall_of(limits, none, v4_fewest.plus(v6_fewest))
+  if not shortfalls.is_empty() { fail LimitsTooSmall { shortfalls } }
+}
+
+fn shortfall_of(limits: Limits, family: Family?, smallest: Wide) -> List<Shortfall> {
+  limit = limits.on(family) else return []
+  if wide.of(limit) < smallest { [Shortfall { family, limit, smallest }] } else { [] }
+}
+
+// Makes the table for each budget that a family could be left with, and for one entry more.
+fn family_table(tree: Tree, other: Tree, own_limit: Size?, total: Size) -> Table {
+  limit = own_limit else total
+  Table.of(tree, min(limit, max(total - other.most, 0)), min(limit, total - other.fewest) + 1)
+}
+
+// Shares the entries between the families. The one that's `raised` may have one more.
+fn share(v4: Table, v6: Table, limits: Limits, raised: Family?) -> Split {
+  scores.best_split(
+    steps_within(v4.steps, limits.v4, raised == :v4),
+    steps_within(v6.steps, limits.v6, raised == :v6),
+    if raised is none { limits.total } else { limits.total + 1 },
+  ) else panic("the limits are large enough")
+}
+
+fn steps_within(steps: [Score], own_limit: Size?, is_raised: Bool) -> [Score] {
+  limit = own_limit else return steps
+  steps[..scores.count_within(steps, if is_raised { limit + 1 } else { limit })]
 }

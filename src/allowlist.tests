@@ -2,9 +2,20 @@ import ./helpers { policy_of, spans_of }
 import ./spans { Span }
 
 fn summary(wanted: Str, limit: Size, forbidden: Str = "") -> Text {
-  list = squeeze(policy_of(wanted, forbidden), limit)
+  list = squeeze(policy_of(wanted, forbidden), Limits { total: limit })
   entries = list.entries.map(entry => "{entry.prefix}+{entry.extra.digits()}").join(" ")
   "{entries} = {list.extra.digits()}, saves {list.saving.digits()}"
+}
+
+// Returns the limits that are refused.
+fn shortfalls_of(policy: Policy, limits: Limits) -> List<Shortfall> {
+  _ = squeeze(policy, limits) catch LimitsTooSmall { shortfalls } { return shortfalls }
+  []
+}
+
+fn expect_too_small(policy: Policy, limit: Size, smallest: Int) {
+  expect shortfalls_of(policy, Limits { total: limit })
+    == [Shortfall { family: none, limit, smallest: wide_of(smallest) }]
 }
 
 test "the cheapest merger is made first" {
@@ -18,7 +29,7 @@ test "a cheap merger is passed over if it would let in a forbidden address" {
   wanted = "10.0.0.0/24 10.0.2.0/24 10.0.8.0 10.0.8.3"
   expect summary(wanted, 3, "10.0.8.1")
     == "10.0.0.0/22+512 10.0.8.0/32+0 10.0.8.3/32+0 = 512, saves 512"
-  expect summary(wanted, 2, "10.0.8.1") fails LimitTooSmall { smallest: 3 }
+  expect_too_small(policy_of(wanted, "10.0.8.1"), 2, 3)
 }
 
 test "an entry that would save nothing isn't spent" {
@@ -39,7 +50,7 @@ test "a generous limit gives the wanted addresses alone" {
 
 test "nothing wanted needs no entries" {
   expect summary("", 0) == " = 0, saves 0"
-  expect summary("::1", 0) fails LimitTooSmall { smallest: 1 }
+  expect_too_small(policy_of("::1"), 0, 1)
 }
 
 test "the count is exact past 2^128" {
@@ -47,7 +58,7 @@ test "the count is exact past 2^128" {
   expect summary(ends, 2)
     == "0.0.0.0/0+4294967294 ::/0+340282366920938463463374607431768211454"
       + " = 340282366920938463463374607436063178748, saves 340282366920938463463374607431768211454"
-  expect summary(ends, 1) fails LimitTooSmall { smallest: 2 }
+  expect_too_small(policy_of(ends), 1, 2)
 }
 
 // The model knows nothing of the tree. It tries every list of prefixes in a world of 16 addresses.
@@ -59,7 +70,7 @@ fn least_extra(world: [Mark], at: Size, limit: Int) -> Int? {
 
   var costs = List<Int>()
   if world[at] != :wanted and least_extra(world, at + 1, limit) is some(rest) { costs.push(rest) }
-  for size in [1, 2, 4, 8, 16] {
+  for size in [1, 2, 4, 8, 16].filter(size => size <= world.size) {
     if limit == 0 or at % size != 0 or world[at..at + size].has(:forbidden) { continue }
     if least_extra(world, at + size, limit - 1) is some(rest) {
       costs.push(world[at..at + size].count(mark => mark == :neither) + rest)
@@ -87,12 +98,10 @@ test "agrees with trying every list" (world: [Mark; 16]) {
 
   var smallest: Size = 0
   while least_extra(world, 0, smallest) is none { smallest += 1 }
-  for limit in 0..smallest {
-    expect squeeze(policy, limit) fails LimitTooSmall { smallest }
-  }
+  for limit in 0..smallest { expect_too_small(policy, limit, smallest) }
 
   for limit in smallest..10 {
-    list = squeeze(policy, limit)
+    list = squeeze(policy, Limits { total: limit })
     least = least_extra(world, 0, limit) else panic("the limit is large enough")
     next = least_extra(world, 0, limit + 1) else panic("the limit is large enough")
     expect list.entries.size <= limit
@@ -109,5 +118,68 @@ test "agrees with trying every list" (world: [Mark; 16]) {
 
     expect covered.count(mark => mark == :wanted) == world.count(mark => mark == :wanted)
     expect covered.count(mark => mark == :neither) == least and not covered.has(:forbidden)
+  }
+}
+
+// For the limits, the model has a small world in each family, and tries every way to share them.
+type Limit = Int where 0 <= it <= 5
+data World { marks: [Mark; 8], limit: Limit? }
+
+// Returns the fewest extra addresses for each number of entries.
+fn World.costs(self) -> List<Int?> { List.filled_by(9, size => least_extra(@marks, 0, size)) }
+
+fn World.fewest(self) -> Int {
+  @costs().find_where(cost => cost is not none) else panic("an entry for each address is enough")
+}
+
+fn World.raised(self) -> Size? { @limit.map(limit => limit + 1) }
+
+// Returns the extra addresses and the size of the best list.
+fn best_share(v4: World, v6: World, limits: Limits) -> (Int, Int) {
+  (v4_costs, v6_costs) = (v4.costs(), v6.costs())
+  var found = List<(Int, Int)>()
+  for v4_size in 0..=(limits.v4 else 8) {
+    for v6_size in 0..=min(limits.v6 else 8, limits.total - v4_size) {
+      if v4_costs[v4_size] is some(a) and v6_costs[v6_size] is some(b) {
+        found.push((a + b, v4_size + v6_size))
+      }
+    }
+  }
+
+  found.min() else panic("the limits are large enough")
+}
+
+test "agrees with trying every share between the families" (v4: World, v6: World) {
+  both = spans_of("255.255.255.248 ::")
+  policy = Policy.of(
+    marked(v4.marks, :wanted, both[0].start) + marked(v6.marks, :wanted, both[1].start),
+    marked(v4.marks, :forbidden, both[0].start) + marked(v6.marks, :forbidden, both[1].start),
+  )
+  needs: [(Family?, Int); 3] = [
+    (:v4, v4.fewest()),
+    (:v6, v6.fewest()),
+    (none, v4.fewest() + v6.fewest()),
+  ]
+
+  for total in 0..12 {
+    limits = Limits { total, v4: v4.limit, v6: v6.limit }
+    var shortfalls = List<Shortfall>()
+    for at, (family, fewest) in needs {
+      if [limits.v4, limits.v6, limits.total][at] is some(limit) and limit < fewest {
+        shortfalls.push(Shortfall { family, limit, smallest: wide_of(fewest) })
+      }
+    }
+
+    expect shortfalls_of(policy, limits) == shortfalls
+    if not shortfalls.is_empty() { continue }
+
+    list = squeeze(policy, limits)
+    (extra, size) = best_share(v4, v6, limits)
+    with_v4 = best_share(v4, v6, Limits { ..limits, total: total + 1, v4: v4.raised() }).0
+    with_v6 = best_share(v4, v6, Limits { ..limits, total: total + 1, v6: v6.raised() }).0
+    expect (list.extra, list.entries.size) == (wide_of(extra), size)
+    expect list.saving == wide_of(max(extra - with_v4, extra - with_v6))
+    expect list.entries.count(entry => entry.prefix.family == :v4) <= (limits.v4 else total)
+    expect list.entries.count(entry => entry.prefix.family == :v6) <= (limits.v6 else total)
   }
 }

@@ -4,7 +4,8 @@
 import cli
 import io
 import system
-import ./allowlist { LimitTooSmall }
+import ./allowlist { LimitsTooSmall, Shortfall }
+import ./limits { Limits }
 import ./policy { Conflict, Policy }
 import ./ranges { BadLines, Line, Range }
 import ./report
@@ -17,12 +18,18 @@ data Options {
   limit: Size,             // the most entries that the list may have
   forbid: List<cli.File>,  // a file of ranges that must stay out
   show_extra: Bool,        // list the extra addresses under each entry, as well as counting them
+  v4_limit: Size?,         // the most IPv4 entries that the list may have
+  v6_limit: Size?,         // the most IPv6 entries that the list may have
 }
 
 type Files = List<cli.File> where it.size > 0
 
 Options is cli.Cli {
-  wanted as "WANTED", limit as "-n --limit N", forbid as "-f --forbid FILE"
+  wanted as "WANTED",
+  limit as "-n --limit N",
+  forbid as "-f --forbid FILE",
+  v4_limit as "--v4-limit N",
+  v6_limit as "--v6-limit N"
 }
 
 table Reason  | exit_code: u8 {
@@ -45,18 +52,20 @@ claim before io.write_stdout(_) {
 
 claim never uses Stdout except [io.write_stdout, cli.read, cli.report]
 
-// The text reports what `squeeze` made of these options' files, with their limit.
+// The text reports what `squeeze` made of these options' files, with their limits.
 spec fn is_answer(text: [u8], options: Options) -> Bool {
-  any allowlist.squeeze(policy, limit) returned list {
-    is_asked_for(policy, limit, options)
-      and report.is_report(text, list, limit, policy, options.show_extra)
+  any allowlist.squeeze(policy, limits) returned list {
+    is_asked_for(policy, limits, options)
+      and report.is_report(text, list, limits, policy, options.show_extra)
   }
 }
 
-spec fn is_asked_for(policy: Policy, limit: Int, options: Options) -> Bool {
+spec fn is_asked_for(policy: Policy, limits: Limits, options: Options) -> Bool {
   is_read_from(policy.wanted, options.wanted)
     and is_read_from(policy.forbidden, options.forbid)
-    and limit == options.limit
+    and limits.total == options.limit
+    and limits.v4 == options.v4_limit
+    and limits.v6 == options.v6_limit
 }
 
 fn failure(reason: Reason, take message: Text) -> Failure {
@@ -210,6 +219,32 @@ fn read_policy(options: Options) -> Policy {
   }
 }
 
+spec fn shortfall_line(shortfall: Shortfall) -> [u8] {
+  (article, kind) = match shortfall.family {
+    some(:v4) => ("an ", "IPv4 limit")
+    some(:v6) => ("an ", "IPv6 limit")
+    none => ("a ", "limit")
+  }
+
+  article
+    + kind
+    + " of "
+    + decimal(shortfall.limit)
+    + " can't be met; the smallest "
+    + kind
+    + " that works is "
+    + decimal(shortfall.smallest.value())
+}
+
+fn describe(shortfall: Shortfall) -> Text {
+  claim result == shortfall_line(shortfall)
+
+  article = if shortfall.family is none { "a" } else { "an" }
+  kind: Text = if shortfall.family is some(family) { "{family.title} limit" } else { "limit" }
+  smallest = shortfall.smallest.digits()
+  "{article} {kind} of {shortfall.limit} can't be met; the smallest {kind} that works is {smallest}"
+}
+
 fn run(options: Options) {
   // It prints one whole report, unless one of its steps fails.
   claim io.write_stdout.calls.size <= 1
@@ -219,26 +254,23 @@ fn run(options: Options) {
   // A refusal prints no list.
   claim if fails Failure { reason, .. } { (reason == :lost_output) == (io.write_stdout called) }
 
-  // A limit that's too small is refused with the number that `squeeze` gave for these options.
-  claim before allowlist.squeeze(policy, limit) { is_asked_for(policy, limit, options) }
+  // Limits that are too small are refused with the numbers that `squeeze` gave for these options.
+  claim before allowlist.squeeze(policy, limits) { is_asked_for(policy, limits, options) }
   claim if fails Failure { reason, messages } {
-    every allowlist.squeeze(_, limit) failed refusal {
+    every allowlist.squeeze(_, _) failed refusal {
       reason == :impossible
-        and messages == [
-          "a limit of {limit} can't be met; the smallest limit that works is {refusal.smallest}",
-        ]
+        and messages.size == refusal.shortfalls.size
+        and every at, shortfall in refusal.shortfalls { messages[at] == shortfall_line(shortfall) }
     }
   }
 
   policy = read_policy(options)
-  list = allowlist.squeeze(policy, options.limit) catch LimitTooSmall { smallest } {
-    fail failure(
-      :impossible,
-      "a limit of {options.limit} can't be met; the smallest limit that works is {smallest}",
-    )
+  limits = Limits { total: options.limit, v4: options.v4_limit, v6: options.v6_limit }
+  list = allowlist.squeeze(policy, limits) catch LimitsTooSmall { shortfalls } {
+    fail Failure { reason: :impossible, messages: shortfalls.map(describe) }
   }
 
-  io.write_stdout(report.render(list, options.limit, policy, options.show_extra)) catch e {
+  io.write_stdout(report.render(list, limits, policy, options.show_extra)) catch e {
     fail failure(:lost_output, "the list is incomplete: {e}")
   }
 }

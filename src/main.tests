@@ -86,6 +86,69 @@ test "a limit that's too small is refused with the smallest that works" with sce
   })
 }
 
+test "a family's limit leaves the rest of the entries to the other" with scenarios {
+  expected = """
+    10.0.0.0/24         # 0 extra addresses
+    192.0.2.0/24        # 0 extra addresses
+    2001:db8::/62       # 36,893,488,147,419,103,232 extra addresses
+    # IPv4: 2 entries, 0 extra addresses.
+    # IPv6: 1 entry (limit 1), 36,893,488,147,419,103,232 extra addresses.
+    # 3 entries (limit 3), 36,893,488,147,419,103,232 extra addresses in all.
+    # One more entry would save 36,893,488,147,419,103,232 extra addresses.
+
+    """
+  earlier = each("", " --v6-limit 2")
+  with_tool(() => {
+    write_file("wanted", "10.0.0.0/24\n192.0.2.0/24\n2001:db8::/64\n2001:db8:0:2::/64\n")
+    expect run_command("wanted -n 3{earlier} --v6-limit 1") == CommandResult { stdout: expected }
+  })
+}
+
+test "one more entry goes to just one family" with scenarios {
+  expected = """
+    10.0.0.0/22         # 512 extra addresses
+    2001:db8::/125      # 6 extra addresses
+    # IPv4: 1 entry (limit 1), 512 extra addresses.
+    # IPv6: 1 entry (limit 1), 6 extra addresses.
+    # 2 entries (limit 10), 518 extra addresses in all.
+    # One more entry would save 512 extra addresses.
+
+    """
+  with_tool(() => {
+    write_file("wanted", "10.0.0.0/24\n10.0.2.0/24\n2001:db8::1\n2001:db8::6\n")
+    expect run_command("wanted -n 10 --v4-limit 1 --v6-limit 1")
+      == CommandResult { stdout: expected }
+  })
+}
+
+test "a family with no entries gets its line too" with scenarios {
+  expected = """
+    10.0.8.0/30         # 1 extra address
+    # IPv4: 1 entry (limit 1,000), 1 extra address.
+    # IPv6: 0 entries, 0 extra addresses.
+    # 1 entry (limit 1), 1 extra address in all.
+    # One more entry would save 1 extra address.
+
+    """
+  with_tool(() => {
+    expect run_command("hosts -n 1 --v4-limit 1000") == CommandResult { stdout: expected }
+  })
+}
+
+test "each limit that's too small gets a line" with scenarios {
+  messages = [
+    "an IPv4 limit of 1 can't be met; the smallest IPv4 limit that works is 2",
+    "an IPv6 limit of 0 can't be met; the smallest IPv6 limit that works is 1",
+    "a limit of 2 can't be met; the smallest limit that works is 3",
+  ]
+  files = "offices lab -f guests"
+  with_tool(() => {
+    expect run_command("{files} -n 2 --v6-limit 0 --v4-limit 1") == refusal(1, messages)
+    expect run_command("{files} -n 3 --v6-limit 0 --v4-limit 2") == refusal(1, [messages[1]])
+    expect run_command("{files} -n 3 --v6-limit 1 --v4-limit 2").exit_code == 0
+  })
+}
+
 test "every forbidden file counts" with scenarios {
   with_tool(() => {
     expect run_command("offices hosts -n 3 -f guests -f printer")
@@ -243,7 +306,15 @@ test "the first missing, bad or empty file is reported, and comments alone chang
 }
 
 test "a wrong command line exits with 2" with scenarios {
-  arguments = each("hosts", "-n 3", "hosts -n -1", "hosts -n many")
+  arguments = each(
+    "hosts",
+    "-n 3",
+    "hosts -n -1",
+    "hosts -n many",
+    "hosts --v4-limit 3",
+    "hosts -n 3 --v4-limit -1",
+    "hosts -n 3 --v6-limit many",
+  )
   with_tool(() => {
     result = run_command(arguments)
     expect result.exit_code == 2 and result.stdout == ""

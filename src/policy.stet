@@ -43,24 +43,6 @@ pub spec fn Policy.extra_under(self, entries: [Entry]) -> Int {
   @extra_between(entries, 0, 1 << 129)
 }
 
-// No list within the limit keeps the policy with fewer extra addresses than this.
-pub spec fn Policy.needs_at_least(self, extra: Int, limit: Int) -> Bool {
-  every other: Candidate {
-    if @is_kept_by(other.entries) and other.entries.size <= limit {
-      extra <= @extra_under(other.entries)
-    }
-  }
-}
-
-// Some list within the limit keeps the policy with just this many extra addresses.
-pub spec fn Policy.can_reach(self, extra: Int, limit: Int) -> Bool {
-  any other: Candidate {
-    @is_kept_by(other.entries)
-      and other.entries.size <= limit
-      and extra == @extra_under(other.entries)
-  }
-}
-
 pub spec fn are_in_order(entries: [Entry]) -> Bool {
   every j in 0..entries.size {
     every i in 0..j { entries[i].prefix.end() <= entries[j].prefix.start.value() }

@@ -10,9 +10,9 @@ part proofs/prefixes
 
 pub type Bits = Int where 0 <= it <= 128
 
-pub table Family | bits: Bits | start: Wide {
-  v4             | 32         | Wide {}
-  v6             | 128        | Wide { high: 1 << 64 }
+pub table Family | title: Str | bits: Bits | start: Wide {
+  v4             | "IPv4"     | 32         | Wide {}
+  v6             | "IPv6"     | 128        | Wide { high: 1 << 64 }
 }
 
 pub spec fn Family.has(self, address: Int) -> Bool {

@@ -1,8 +1,9 @@
 // Writes out an allowlist. All but the entries is in comments, so the report is itself a file of
 // ranges.
 import ./allowlist { Allowlist }
-import ./policy { Entry, Policy }
-import ./prefixes
+import ./limits { Limits }
+import ./policy { Entry, Policy, total_extra }
+import ./prefixes { Family }
 import ./ranges
 import ./spans { Address, Span }
 import ./wide { Wide }
@@ -43,27 +44,42 @@ pub spec fn Row.lines(self) -> [u8] {
   entry_line(@entry) + @listed.flat_map(span => listed_line(span))
 }
 
-pub spec fn total_line(list: Allowlist, limit: Int) -> [u8] {
-  used = decimal_with_commas(list.entries.size)
-    + if list.entries.size == 1 { " entry" } else { " entries" }
-  "# "
-    + used
-    + " (limit "
-    + decimal_with_commas(limit)
-    + "), "
-    + counted(list.extra.value())
-    + " in all.\n"
+pub spec fn usage(size: Int, limit: Size?) -> [u8] {
+  used = decimal_with_commas(size) + if size == 1 { " entry" } else { " entries" }
+  if limit is some(most) { used + " (limit " + decimal_with_commas(most) + ")" } else { used }
+}
+
+pub spec fn family_line(list: Allowlist, family: Family, limit: Size?) -> [u8] {
+  own = list.entries.filter(entry => entry.prefix.family == family)
+  (if family == :v4 { "# IPv4: " } else { "# IPv6: " })
+    + usage(own.size, limit)
+    + ", "
+    + counted(total_extra(own))
+    + ".\n"
+}
+
+pub spec fn family_lines(list: Allowlist, limits: Limits) -> [u8] {
+  if limits.v4 is none and limits.v6 is none { return [] }
+  family_line(list, :v4, limits.v4) + family_line(list, :v6, limits.v6)
+}
+
+pub spec fn total_line(list: Allowlist, limit: Size) -> [u8] {
+  "# " + usage(list.entries.size, limit) + ", " + counted(list.extra.value()) + " in all.\n"
 }
 
 pub spec fn saving_line(list: Allowlist) -> [u8] {
   "# One more entry would save " + counted(list.saving.value()) + ".\n"
 }
 
-// The text has a row for each entry, then the total and the saving, and nothing else.
+pub spec fn summary_lines(list: Allowlist, limits: Limits) -> [u8] {
+  family_lines(list, limits) + total_line(list, limits.total) + saving_line(list)
+}
+
+// The text has a row for each entry, then the summary, and nothing else.
 pub spec fn is_report(
   text: [u8],
   list: Allowlist,
-  limit: Int,
+  limits: Limits,
   policy: Policy,
   shows_extra: Bool,
 ) -> Bool {
@@ -72,8 +88,7 @@ pub spec fn is_report(
       and (every row in page.rows {
         if shows_extra { row.lists_its_extra(policy) } else { row.listed.size == 0 }
       })
-      and text
-        == page.rows.flat_map(row => row.lines()) + total_line(list, limit) + saving_line(list)
+      and text == page.rows.flat_map(row => row.lines()) + summary_lines(list, limits)
   }
 }
 
@@ -104,17 +119,46 @@ fn render_row(entry: Entry, listed: [Span]) -> Text {
   text
 }
 
-fn render_summary(list: Allowlist, limit: Size) -> Text {
-  claim result == total_line(list, limit) + saving_line(list)
+fn render_usage(size: Size, limit: Size?) -> Text {
+  claim result == usage(size, limit)
 
-  used = list.entries.size.with_noun("entry", "entries")
-  "# {used} (limit {limit.with_commas()}), {extra_addresses(list.extra)} in all.\n"
+  used = size.with_noun("entry", "entries")
+  if limit is some(most) { "{used} (limit {most.with_commas()})" } else { used }
+}
+
+fn total_of(entries: [Entry]) -> Wide {
+  claim result.value() == total_extra(entries)
+
+  var total = wide.zero
+  for entry in entries { total = total.plus(entry.extra) }
+
+  total
+}
+
+fn render_family(list: Allowlist, family: Family, limit: Size?) -> Text {
+  claim result == family_line(list, family, limit)
+
+  own = list.entries.filter(entry => entry.prefix.family == family)
+  "# {family.title}: {render_usage(own.size, limit)}, {extra_addresses(total_of(own))}.\n"
+}
+
+fn render_summary(list: Allowlist, limits: Limits) -> Text {
+  claim result == summary_lines(list, limits)
+
+  families = if limits.v4 is none and limits.v6 is none {
+    ""
+  } else {
+    render_family(list, :v4, limits.v4) + render_family(list, :v6, limits.v6)
+  }
+
+  families
+    + "# {render_usage(list.entries.size, limits.total)}, {extra_addresses(list.extra)} in all.\n"
     + "# One more entry would save {extra_addresses(list.saving)}.\n"
 }
 
-pub fn render(list: Allowlist, limit: Size, policy: Policy, shows_extra: Bool) -> Text {
+pub fn render(list: Allowlist, limits: Limits, policy: Policy, shows_extra: Bool) -> Text {
   proved require every entry in list.entries { policy.allows(entry) }
-  claim is_report(result, list, limit, policy, shows_extra)
+  claim is_report(result, list, limits, policy, shows_extra)
 
   // Whoever skips the comments finds the entries, and nothing else that could let an address in.
   claim ranges.said_in(result) == list.entries.map(entry => entry.prefix.cidr())
@@ -133,6 +177,6 @@ pub fn render(list: Allowlist, limit: Size, policy: Policy, shows_extra: Bool) -
     spec page = Page { rows: page.rows + [Row { entry, listed }] }
   }
 
-  proof page.says_just_its_entries(list, limit)
-  report + render_summary(list, limit)
+  proof page.says_just_its_entries(list, limits)
+  report + render_summary(list, limits)
 }

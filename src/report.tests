@@ -5,8 +5,8 @@ import ./helpers { policy_of, spans_of }
 // Reads the report back with Python. Its entries have to be the wanted and the listed addresses.
 fn expect_to_read_back(wanted: Str, limit: Size) {
   policy = policy_of(wanted)
-  list = allowlist.squeeze(policy, limit)
-  report = render(list, limit, policy, true)
+  list = allowlist.squeeze(policy, Limits { total: limit })
+  report = render(list, Limits { total: limit }, policy, true)
 
   entries = ranges.parse("report", report).map(range => range.span)
   expect entries == list.entries.map(entry => entry.prefix.span())

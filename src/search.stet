@@ -5,11 +5,15 @@
 // would save a lot. So each node gets a table of its best scores, made from its children's. For n
 // leaves and a budget of k, that takes about n * min(k, n - k) steps.
 import ./policy { Candidate, Entry, Policy, are_in_order, covers, total_extra }
+import ./prefixes { Family }
 import ./scores { Score, are_steps, is_a_sum, is_matched, matches_sums }
 import ./spans { Address, Span }
 import ./tree { Tree, are_inside, has_one_over, spent_on }
+import ./wide
 
 part proofs/search
+
+const no_entries = Score { extra: wide.zero, size: 0 }
 
 pub type Table {
   pub readonly low: ProofOnly<Int>,
@@ -23,6 +27,7 @@ pub spec fn Table.is_for(self, tree: Tree) -> Bool {
   are_steps(@steps)
     and (every step in @steps { tree.fewest <= step.size <= tree.most })
     and (if tree.merged is some(entry) { is_matched(@steps, 1, entry.extra.value(), 1) })
+    and (if tree.fewest == 0 { is_matched(@steps, 0, 0, 0) })
     and @children.size == tree.children.size
     and if tree.children is [left, right] {
       @children[0].is_for(left)
@@ -34,7 +39,7 @@ pub spec fn Table.is_for(self, tree: Tree) -> Bool {
           is_merger(tree, step) or is_a_sum(step, @children[0].steps, @children[1].steps)
         }
     } else {
-      every step in @steps { is_merger(tree, step) }
+      every step in @steps { is_merger(tree, step) or step == no_entries }
     }
 }
 
@@ -56,6 +61,8 @@ pub fn Table.of(tree: Tree, low: Int, high: Int) -> Table {
   if tree.children is [left, right] {
     table.children = [child_table(left, right, low, high), child_table(right, left, low, high)]
     table.steps = scores.sums(table.children[0].steps, table.children[1].steps, low, high)
+  } else if tree.fewest == 0 {
+    table.steps = [no_entries]
   }
 
   if tree.merged is some(entry) {
@@ -95,6 +102,7 @@ pub fn choose(tree: Tree, table: Table, score: Score) -> List<Entry> {
     if tree.fits(policy) { is_cover_of(result, tree, policy) }
   }
 
+  if score.size == 0 { return [] }
   if score.size == 1 {
     return [tree.merged else panic("a single entry is a merger")]
   }

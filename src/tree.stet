@@ -1,7 +1,8 @@
-// The tree of the prefixes that are worth having as entries.
+// The tree of one family's prefixes that are worth having as entries.
 //
 // Its leaves are the largest prefixes that are wanted in full. Every other node is the smallest
-// prefix that holds both of its children, since a larger one could only let in more.
+// prefix that holds both of its children, since a larger one could only let in more. If nothing is
+// wanted, the tree is one leaf that needs no entries.
 import ./policy { Candidate, Entry, Policy, covers, covers_joined }
 import ./prefixes { Family, Prefix }
 import ./spans { Address, Span }
@@ -16,16 +17,19 @@ pub type Tree {
   pub readonly fewest: Size,  // No fewer entries can cover the tree.
   pub readonly most: Size,  // This many entries cover it with no extra addresses.
 }
-  claim 1 <= @fewest <= @most
+  claim @fewest <= @most
   claim if @merged is some(entry) {
     entry.prefix.start == @span.start and entry.prefix.end() == @span.end.value() and @fewest == 1
   }
   claim if @children is [left, right] {
     are_inside(@span, left.span, right.span)
+      and left.fewest > 0
+      and right.fewest > 0
       and @most == left.most + right.most
       and (@merged is not none or @fewest == left.fewest + right.fewest)
   } else {
-    @children.size == 0 and @most == 1 and @merged is some(entry) and entry.extra == wide.zero
+    @children.size == 0
+      and if @merged is some(entry) { @most == 1 and entry.extra == wide.zero } else { @most == 0 }
   }
 
 pub spec fn are_inside(span: Span, left: Span, right: Span) -> Bool {
@@ -41,6 +45,8 @@ pub spec fn Tree.fits(self, policy: Policy) -> Bool {
       left.fits(policy)
         and right.fits(policy)
         and divides(policy, @span, @merged, left.span, right.span)
+    } else if @merged is none {
+      not policy.wanted.overlaps(@span)
     } else {
       policy.wanted.has(@span.start.value())
     }
@@ -61,24 +67,17 @@ pub spec fn divides(policy: Policy, span: Span, merged: Entry?, left: Span, righ
     }
 }
 
-pub spec fn Tree.is_for(self, policy: Policy) -> Bool {
-  @fits(policy) and @span.end.value() <= 1 << 129 and every address: Address {
-    if policy.wanted.has(address.number) { @span.has(address.number) }
-  }
+pub spec fn Tree.is_for(self, policy: Policy, family: Family) -> Bool {
+  @is_for_part(policy, family.span())
 }
 
-// Returns none if nothing is wanted.
-pub fn Tree.of(policy: Policy) -> Tree? {
-  claim match result {
-    some(tree) => tree.is_for(policy)
-    none => every address: Address { not policy.wanted.has(address.number) }
-  }
+pub fn Tree.of(policy: Policy, family: Family) -> Tree {
+  claim result.is_for(policy, family)
 
-  v4 = grow_family(policy, :v4) else return grow_family(policy, :v6)
-  v6 = grow_family(policy, :v6) else return v4
+  whole = Prefix.whole(family)
+  if policy.wanted.overlaps(whole.span()) { return grow(policy, whole) }
 
-  // No prefix covers both families.
-  fork(proof_only(Span { start: v4.span.start, end: v6.span.end }), none, v4, v6)
+  Tree { span: proof_only(whole.span()), merged: none, children: [], fewest: 0, most: 0 }
 }
 
 spec fn Tree.is_for_part(self, policy: Policy, part: Span) -> Bool {
@@ -90,18 +89,6 @@ spec fn Tree.is_for_part(self, policy: Policy, part: Span) -> Bool {
         @span.has(address.number)
       }
     }
-}
-
-fn grow_family(policy: Policy, family: Family) -> Tree? {
-  claim match result {
-    some(tree) => tree.is_for_part(policy, family.span())
-    none => every address: Address {
-      not (family.has(address.number) and policy.wanted.has(address.number))
-    }
-  }
-
-  whole = Prefix.whole(family)
-  if policy.wanted.overlaps(whole.span()) { grow(policy, whole) } else { none }
 }
 
 // Returns the tree for the wanted addresses in `within`, which has to have some.

@@ -7,8 +7,8 @@ fn outline(tree: Tree) -> Text {
   "{node}({tree.children.map(child => outline(child)).join(" ")})"
 }
 
-fn tree_of(wanted: Str, forbidden: Str = "") -> Tree {
-  Tree.of(policy_of(wanted, forbidden)) else panic("something is wanted")
+fn tree_of(wanted: Str, forbidden: Str = "", family: Family = :v4) -> Tree {
+  Tree.of(policy_of(wanted, forbidden), family)
 }
 
 test "ranges that fill a prefix are one leaf" {
@@ -29,8 +29,12 @@ test "a forbidden address rules out the prefixes above it" {
 }
 
 test "the families are never merged" {
-  expect outline(tree_of("::/0 0.0.0.0/0")) == "x(0.0.0.0/0+0 ::/0+0)"
-  expect outline(tree_of("::1")) == "::1/128+0"
+  expect outline(tree_of("::/0 0.0.0.0/0")) == "0.0.0.0/0+0"
+  expect outline(tree_of("::/0 0.0.0.0/0", family: :v6)) == "::/0+0"
+  expect outline(tree_of("::1", family: :v6)) == "::1/128+0"
 }
 
-test "there's no tree if nothing is wanted" { expect Tree.of(policy_of("", "::1")) is none }
+test "a family needs no entries if nothing in it is wanted" {
+  tree = tree_of(each("", "::1"), "10.0.0.1")
+  expect (outline(tree), tree.fewest, tree.most) == ("x", 0, 0)
+}

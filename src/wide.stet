@@ -16,6 +16,13 @@ pub const one = Wide { low: 1 }
 
 pub spec fn Wide.value(self) -> Int { @high * (1 << 64) + @low }
 
+pub fn of(number: Int) -> Wide {
+  require number >= 0
+  claim result.value() == number
+
+  Wide { low: u64(number) }
+}
+
 pub inline fn Wide.plus(self, other: Wide) -> Wide {
   claim result.value() == @value() + other.value()
 

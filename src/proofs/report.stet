@@ -98,17 +98,28 @@ proof fn rows_say_their_prefixes(rows: [Row]) {
   }
 }
 
-proof fn Page.says_just_its_entries(self, list: Allowlist, limit: Size) {
+proof fn summary_says_nothing(list: Allowlist, limits: Limits) {
+  claim says(summary_lines(list, limits), [])
+
+  (v4, v6) = (family_line(list, :v4, limits.v4), family_line(list, :v6, limits.v6))
+  (families, total) = (family_lines(list, limits), total_line(list, limits.total))
+  comment_says_nothing(v4)
+  comment_says_nothing(v6)
+  comment_says_nothing(total)
+  comment_says_nothing(saving_line(list))
+  if families.size == 0 { empty_says_nothing(families) } else { texts_join(v4, [], v6, []) }
+  texts_join(families, [], total, [])
+  texts_join(families + total, [], saving_line(list), [])
+}
+
+proof fn Page.says_just_its_entries(self, list: Allowlist, limits: Limits) {
   require @rows.map(row => row.entry) == list.entries
-  claim ranges.said_in(
-    @rows.flat_map(row => row.lines()) + total_line(list, limit) + saving_line(list)
-  ) == list.entries.map(entry => entry.prefix.cidr())
+  claim ranges.said_in(@rows.flat_map(row => row.lines()) + summary_lines(list, limits))
+    == list.entries.map(entry => entry.prefix.cidr())
 
   text = @rows.flat_map(row => row.lines())
   said = @rows.map(row => row.entry.prefix.cidr())
   rows_say_their_prefixes(@rows)
-  comment_says_nothing(total_line(list, limit))
-  comment_says_nothing(saving_line(list))
-  texts_join(text, said, total_line(list, limit), [])
-  texts_join(text + total_line(list, limit), said, saving_line(list), [])
+  summary_says_nothing(list, limits)
+  texts_join(text, said, summary_lines(list, limits), [])
 }

@@ -1,7 +1,7 @@
 // Why no list does better than a table says.
 part of search
 
-proof fn Table.is_unbeaten_in_span(self, tree: Tree, policy: Policy, list: [Entry]) {
+pub proof fn Table.is_unbeaten_in_span(self, tree: Tree, policy: Policy, list: [Entry]) {
   require @is_for(tree) and tree.fits(policy) and policy.is_kept_by(list)
   require spent_on(list, tree.span) <= @high
   claim is_matched(
@@ -37,17 +37,4 @@ proof fn sides_have_no_more(policy: Policy, list: [Entry], span: Span, left: Spa
   policy.extra_splits(list, left.start.value(), left.end.value(), span.end.value())
   policy.extra_splits(list, left.end.value(), right.start.value(), span.end.value())
   policy.extra_splits(list, right.start.value(), right.end.value(), span.end.value())
-}
-
-pub proof fn Table.is_unbeaten(self, tree: Tree, policy: Policy, limit: Int) {
-  require @is_for(tree) and @low <= limit <= @high and tree.is_for(policy)
-  claim every other: Candidate {
-    if policy.is_kept_by(other.entries) and other.entries.size <= limit {
-      is_matched(@steps, limit, policy.extra_under(other.entries), other.entries.size)
-    }
-  } by {
-    @is_unbeaten_in_span(tree, policy, other.entries)
-    policy.extra_splits(other.entries, 0, tree.span.start.value(), 1 << 129)
-    policy.extra_splits(other.entries, tree.span.start.value(), tree.span.end.value(), 1 << 129)
-  }
 }

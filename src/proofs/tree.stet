@@ -50,13 +50,14 @@ pub proof fn Tree.needs_fewest(self, policy: Policy, list: [Entry]) {
 }
 
 // Merges wherever that's allowed.
-spec fn Tree.coarsest(self) -> [Entry] {
+pub spec fn Tree.coarsest(self) -> [Entry] {
   claim result.size == @fewest
 
+  if @fewest == 0 { return [] }
   if @merged is some(entry) { [entry] } else { @children[0].coarsest() + @children[1].coarsest() }
 }
 
-proof fn Tree.coarsest_is_enough(self, policy: Policy, address: Int) {
+pub proof fn Tree.coarsest_is_enough(self, policy: Policy, address: Int) {
   require @fits(policy)
   claim if @span.has(address) and policy.wanted.has(address) { covers(@coarsest(), address) }
   claim if policy.forbidden.has(address) { not covers(@coarsest(), address) }
@@ -72,25 +73,5 @@ proof fn Tree.coarsest_is_enough(self, policy: Policy, address: Int) {
     }
 
     covers_joined(left.coarsest(), right.coarsest(), address)
-  }
-}
-
-pub proof fn Tree.fewest_is_smallest(self, policy: Policy) {
-  require @is_for(policy)
-  claim any other: Candidate {
-    policy.is_kept_by(other.entries) and other.entries.size == @fewest
-  }
-
-  claim every other: Candidate {
-    if policy.is_kept_by(other.entries) { other.entries.size >= @fewest }
-  } by {
-    @needs_fewest(policy, other.entries)
-  }
-
-  prove every address: Address {
-    (if policy.wanted.has(address.number) { covers(@coarsest(), address.number) })
-      and (if policy.forbidden.has(address.number) { not covers(@coarsest(), address.number) })
-  } by {
-    @coarsest_is_enough(policy, address.number)
   }
 }
