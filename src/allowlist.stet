@@ -31,7 +31,8 @@ spec fn is_met_once_raised(
 }
 
 pub fn squeeze(policy: Policy, limits: Limits) -> Allowlist {
-  // Every wanted address is covered and no forbidden one is, within every limit.
+  // Every wanted address is covered and no forbidden one is, by allowed lengths and within every
+  // limit.
   claim if succeeds {
     policy.is_kept_by(result.entries) and limits.are_met_by(result.entries, none)
   }
@@ -91,7 +92,7 @@ pub fn squeeze(policy: Policy, limits: Limits) -> Allowlist {
 
   v4 = Tree.of(policy, :v4)
   v6 = Tree.of(policy, :v6)
-  check_limits(limits, wide.of(v4.fewest), wide.of(v6.fewest))
+  check_limits(limits, v4.fewest, v6.fewest)
 
   v4_table = family_table(v4, v6, limits.v4, limits.total)
   v6_table = family_table(v6, v4, limits.v6, limits.total)
@@ -121,7 +122,9 @@ fn shortfall_of(limits: Limits, family: Family?, smallest: Wide) -> List<Shortfa
 // Makes the table for each budget that a family could be left with, and for one entry more.
 fn family_table(tree: Tree, other: Tree, own_limit: Size?, total: Size) -> Table {
   limit = own_limit else total
-  Table.of(tree, min(limit, max(total - other.most, 0)), min(limit, total - other.fewest) + 1)
+  low = min(limit, total - other.most.at_most(total))
+  high = min(limit, total - other.fewest.at_most(total))
+  Table.of(tree, low, high + 1)
 }
 
 // Shares the entries between the families. The one that's `raised` may have one more.

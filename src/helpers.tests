@@ -1,3 +1,4 @@
+import ./lengths { LengthList, Lengths }
 import ./policy { Policy }
 import ./ranges
 import ./spans { Span }
@@ -7,6 +8,12 @@ pub fn spans_of(text: Str) -> List<Span> {
   ranges.parse("test", text.replace(" ", "\n")).map(range => range.span)
 }
 
-pub fn policy_of(wanted: Str, forbidden: Str = "") -> Policy {
-  Policy.of(spans_of(wanted), spans_of(forbidden))
+// Gives both families the same list.
+pub fn lengths_of(text: Str) -> Lengths {
+  list = LengthList.read(text) else panic("it's a list of lengths")
+  Lengths { v4: list, v6: list }
+}
+
+pub fn policy_of(wanted: Str, forbidden: Str = "", allowed: Str = "0-128") -> Policy {
+  Policy.of(spans_of(wanted), spans_of(forbidden), lengths_of(allowed))
 }

@@ -30,6 +30,9 @@ pub LengthList is Shown {
   fn text(self) -> Text { @runs.map(run => "{run.first}-{run.last}").join(",") }
 }
 
+pub type V4LengthList = LengthList
+  where it.runs.all(run => run.last <= 32), "can't have a length above 32"
+
 pub data Lengths { v4: LengthList = any_length, v6: LengthList = any_length }
 
 pub spec fn Lengths.has(self, family: Family, host_bits: Int) -> Bool {

@@ -6,7 +6,7 @@ import io
 import system
 import ./allowlist { LimitsTooSmall, Shortfall }
 import ./limits { Limits }
-import ./policy { Conflict, Policy }
+import ./policy { Blocked, Conflict, Policy }
 import ./ranges { BadLines, Line, Range }
 import ./report
 import ./spans { Address, AddressSet }
@@ -189,7 +189,7 @@ spec fn is_conflict(options: Options) -> Bool {
 
 fn line_with(address: Wide, listed: [Range]) -> Line {
   range = listed.first_where(range => range.span.start <= address < range.span.end)
-    else panic("a conflict's address is in both lists")
+    else panic("the address came from these ranges")
   range.line
 }
 
@@ -208,14 +208,14 @@ fn read_policy(options: Options) -> Policy {
 
   wanted = read_ranges(options.wanted)
   forbidden = read_ranges(options.forbid)
-  Policy.of(
-    wanted.map(range => range.span),
-    forbidden.map(range => range.span),
-  ) catch Conflict { address } {
-    fail failure(
-      :impossible,
-      "no limit works, since {line_with(address, wanted)} is wanted and overlaps {line_with(address, forbidden)}, which is forbidden",
-    )
+  Policy.of(wanted.map(range => range.span), forbidden.map(range => range.span)) catch e {
+    reason: Text = match e {
+      Conflict { address } =>
+        "{line_with(address, wanted)} is wanted and overlaps {line_with(address, forbidden)}"
+      Blocked(blocked) => "every allowed entry for part of {line_with(blocked.wanted, wanted)} overlaps {line_with(blocked.forbidden, forbidden)}"
+    }
+
+    fail failure(:impossible, "no limit works, since {reason}, which is forbidden")
   }
 }
 

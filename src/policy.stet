@@ -1,11 +1,16 @@
 // What the user asks for, and the terms in which the claims judge a list of entries.
+import ./lengths { Lengths }
 import ./prefixes { Family, Prefix }
 import ./spans { Address, AddressSet, Span }
 import ./wide { Wide }
 
 part proofs/policy
 
-pub type Policy { pub readonly wanted: AddressSet, pub readonly forbidden: AddressSet }
+pub type Policy {
+  pub readonly wanted: AddressSet,
+  pub readonly forbidden: AddressSet,
+  pub readonly lengths: Lengths,
+}
   claim every address: Address {
     not (@wanted.has(address.number) and @forbidden.has(address.number))
   }
@@ -25,9 +30,14 @@ pub spec fn covers(entries: [Entry], address: Int) -> Bool {
   any entry in entries { entry.prefix.has(address) }
 }
 
-// The entries cover every wanted address and no forbidden one. Their `extra` fields play no part.
+pub spec fn Policy.allows_length(self, prefix: Prefix) -> Bool {
+  @lengths.has(prefix.family, prefix.host_bits)
+}
+
+// The entries have allowed lengths, and cover every wanted address and no forbidden one. Their
+// `extra` fields play no part.
 pub spec fn Policy.is_kept_by(self, entries: [Entry]) -> Bool {
-  every address: Address {
+  (every entry in entries { @allows_length(entry.prefix) }) and every address: Address {
     (if @wanted.has(address.number) { covers(entries, address.number) })
       and (if @forbidden.has(address.number) { not covers(entries, address.number) })
   }
@@ -51,23 +61,42 @@ pub spec fn are_in_order(entries: [Entry]) -> Bool {
 
 pub spec fn total_extra(entries: [Entry]) -> Int { entries.sum(entry => entry.extra.value()) }
 
-pub spec fn Policy.forbids(self, span: Span) -> Bool {
-  any address in span.start.value()..span.end.value() { @forbidden.has(address) }
+pub spec fn Policy.forbids(self, prefix: Prefix) -> Bool {
+  any address in prefix.start.value()..prefix.end() { @forbidden.has(address) }
 }
 
-// The entry has no forbidden address, and its count is exact.
+pub spec fn Policy.wants_some(self, prefix: Prefix) -> Bool {
+  any address in prefix.start.value()..prefix.end() { @wanted.has(address) }
+}
+
+// The entry has an allowed length and no forbidden address, and its count is exact.
 pub spec fn Policy.allows(self, entry: Entry) -> Bool {
   addresses = range_list(entry.prefix.start.value(), entry.prefix.end())
   entry.extra.value() == addresses.count(address => not @wanted.has(address))
+    and @allows_length(entry.prefix)
     and every address in entry.prefix.start.value()..entry.prefix.end() {
       not @forbidden.has(address)
+    }
+}
+
+// The entries are allowed and in order, lie in the region and cover all that's wanted there.
+pub spec fn Policy.is_cover(self, entries: [Entry], region: Prefix) -> Bool {
+  are_in_order(entries)
+    and (every entry in entries { @allows(entry) and entry.prefix.is_inside(region) })
+    and every address: Address {
+      if region.has(address.number) and @wanted.has(address.number) {
+        covers(entries, address.number)
+      }
     }
 }
 
 // This address is both wanted and forbidden, so no list would do.
 pub data Conflict { address: Wide }
 
-pub fn Policy.of(wanted: [Span], forbidden: [Span]) -> Policy {
+// Every allowed entry that has the wanted address has the forbidden one, so no list would do.
+pub data Blocked { wanted: Wide, forbidden: Wide }
+
+pub fn Policy.of(wanted: [Span], forbidden: [Span], lengths: Lengths = Lengths {}) -> Policy {
   require wanted.all(span => Family.v4.span().contains(span) or Family.v6.span().contains(span))
   claim if succeeds {
     every address: Address {
@@ -76,6 +105,7 @@ pub fn Policy.of(wanted: [Span], forbidden: [Span]) -> Policy {
     }
   }
 
+  claim if succeeds { result.lengths == lengths }
   claim if fails Conflict { address } {
     spans.is_listed(wanted, address.value()) and spans.is_listed(forbidden, address.value())
   }
@@ -87,6 +117,12 @@ pub fn Policy.of(wanted: [Span], forbidden: [Span]) -> Policy {
     }
   }
 
+  claim if fails Blocked { wanted: address, forbidden: neighbor } {
+    spans.is_listed(wanted, address.value())
+      and spans.is_listed(forbidden, neighbor.value())
+      and are_inseparable(lengths, address.value(), neighbor.value())
+  }
+
   wanted_set = AddressSet.of(wanted)
   forbidden_set = AddressSet.of(forbidden)
   for span in wanted_set.spans {
@@ -95,5 +131,45 @@ pub fn Policy.of(wanted: [Span], forbidden: [Span]) -> Policy {
     }
   }
 
-  Policy { wanted: wanted_set, forbidden: forbidden_set }
+  policy = Policy { wanted: wanted_set, forbidden: forbidden_set, lengths }
+  if (policy.first_blocked(:v4) else policy.first_blocked(:v6)) is some(blocked) { fail blocked }
+
+  policy
+}
+
+// No prefix of an allowed length has `address` without `neighbor`.
+pub spec fn are_inseparable(lengths: Lengths, address: Int, neighbor: Int) -> Bool {
+  every prefix: Prefix {
+    if prefix.has(address) and lengths.has(prefix.family, prefix.host_bits) { prefix.has(neighbor) }
+  }
+}
+
+// Finds the lowest wanted address whose narrowest allowed entry has a forbidden one.
+fn Policy.first_blocked(self, family: Family) -> Blocked? {
+  claim if result is some(blocked) { @is_blocked(blocked) }
+
+  host_bits = @lengths.narrowest_from(family, 0) else panic("a family has an allowed length")
+  if host_bits == 0 { return none }
+
+  // Only the entries at a span's two ends have addresses that aren't wanted.
+  whole = Prefix.whole(family)
+  for span in @wanted.touching(whole.span()) {
+    for end in [span.start, span.end.minus(wide.one)] {
+      narrowest = whole.part_at(end, host_bits).span()
+      if @forbidden.overlaps(narrowest) {
+        return Blocked {
+          wanted: @wanted.extent_in(narrowest).start,
+          forbidden: @forbidden.extent_in(narrowest).start,
+        }
+      }
+    }
+  }
+
+  none
+}
+
+spec fn Policy.is_blocked(self, blocked: Blocked) -> Bool {
+  @wanted.has(blocked.wanted.value())
+    and @forbidden.has(blocked.forbidden.value())
+    and are_inseparable(@lengths, blocked.wanted.value(), blocked.forbidden.value())
 }

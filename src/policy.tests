@@ -10,3 +10,19 @@ test "neighbors don't conflict, and nor do the two families" {
   forbidden = each("10.0.1.0", "9.255.255.255", "::/0")
   expect policy_of("10.0.0.0/24", forbidden).forbidden.spans == spans_of(forbidden)
 }
+
+test "the lowest blocked address is named, with the lowest forbidden one in its narrowest entry" {
+  (wanted, forbidden, named) = each(
+    ("10.0.5.1 10.0.2.8 10.0.2.6", "10.0.5.2 10.0.2.9 10.0.2.1 10.0.1.0/24", "10.0.2.6 10.0.2.1"),
+    ("10.0.0.5-10.0.2.7", "10.0.2.9", "10.0.2.0 10.0.2.9"),
+    ("::1 10.0.2.7", "::2 10.0.1.0-10.0.2.3", "10.0.2.7 10.0.2.0"),
+    ("::1 10.0.2.7", "0:ff:: 10.0.3.0", "::1 0:ff::"),
+  )
+  ends = spans_of(named)
+  _ = policy_of(wanted, forbidden, "8-24") catch Blocked(blocked) {
+    expect blocked == Blocked { wanted: ends[0].start, forbidden: ends[1].start }
+    return
+  }
+
+  expect false
+}

@@ -70,12 +70,18 @@ pub spec fn Prefix.has(self, address: Int) -> Bool {
 
 pub spec fn Prefix.end(self) -> Int { @start.value() + (1 << @host_bits) }
 
-pub spec fn Prefix.meets(self, span: Span) -> Bool {
-  @start.value() < span.end.value() and span.start.value() < @end()
+pub spec fn Prefix.meets(self, other: Prefix) -> Bool {
+  @start.value() < other.end() and other.start.value() < @end()
 }
 
-pub spec fn Prefix.holds(self, span: Span) -> Bool {
-  @start.value() <= span.start.value() and span.end.value() <= @end()
+pub spec fn Prefix.has_halves(self, lower: Prefix, upper: Prefix) -> Bool {
+  lower.start.value() == @start.value()
+    and lower.end() == upper.start.value()
+    and upper.end() == @end()
+}
+
+pub spec fn Prefix.is_inside(self, outer: Prefix) -> Bool {
+  outer.start.value() <= @start.value() and @end() <= outer.end()
 }
 
 // Two prefixes never overlap in part.
@@ -141,6 +147,21 @@ pub fn Prefix.narrowed_to(self, span: Span) -> Prefix {
     (lower, upper) = prefix.halves()
     if span.start < upper.start < span.end { break }
     prefix = if span.start < upper.start { lower } else { upper }
+  }
+
+  prefix
+}
+
+// Returns the prefix of this size that has the address.
+pub fn Prefix.part_at(self, address: Wide, host_bits: Bits) -> Prefix {
+  require @start <= address < @span().end and host_bits <= @host_bits
+  claim result.family == @family and result.host_bits == host_bits
+  claim result.is_inside(self) and result.has(address.value())
+
+  var prefix = self
+  while prefix.host_bits > host_bits {
+    (lower, upper) = prefix.halves()
+    prefix = if address < upper.start { lower } else { upper }
   }
 
   prefix

@@ -1,10 +1,19 @@
 // A wanted prefix whose own length isn't allowed, cut into narrower entries that are all alike.
-import ./policy { Entry }
+import ./policy { Entry, Policy, total_extra }
 import ./prefixes { Bits, Prefix }
 import ./wide { Wide }
 
 // `host_bits` is each entry's.
 pub data Tiling { prefix: Prefix, host_bits: Bits } where host_bits <= prefix.host_bits
+
+// The prefix is wanted in full, and no wider entries would fit in it.
+pub spec fn Tiling.fits(self, policy: Policy) -> Bool {
+  policy.lengths.has(@prefix.family, @host_bits)
+    and (every wider in @host_bits + 1..@prefix.host_bits + 1 {
+      not policy.lengths.has(@prefix.family, wider)
+    })
+    and every address in @prefix.start.value()..@prefix.end() { policy.wanted.has(address) }
+}
 
 // There may be far too many entries to list, so this only counts them.
 pub fn Tiling.size(self) -> Wide {
@@ -14,6 +23,11 @@ pub fn Tiling.size(self) -> Wide {
 }
 
 pub fn Tiling.entries(self) -> List<Entry> {
+  claim result.size == 1 << (@prefix.host_bits - @host_bits) and total_extra(result) == 0
+  claim every policy: Policy {
+    if @fits(policy) { policy.is_cover(result, @prefix) }
+  }
+
   if @prefix.host_bits == @host_bits { return [Entry { prefix: @prefix, extra: wide.zero }] }
 
   (lower, upper) = @prefix.halves()

@@ -1,74 +1,92 @@
 // The tree of one family's prefixes that are worth having as entries.
 //
-// Its leaves are the largest prefixes that are wanted in full. Every other node is the smallest
-// prefix that holds both of its children, since a larger one could only let in more. If nothing is
-// wanted, the tree is one leaf that needs no entries.
-import ./policy { Candidate, Entry, Policy, covers, covers_joined }
+// Each node looks after a region, and its core is the smallest prefix that holds all that's wanted
+// there. Its merger is the narrowest allowed entry over the core, since a wider one could only let
+// in more. Its children look after the core's halves. A leaf's core is wanted in full, or has no
+// allowed length below it. If nothing is wanted, the tree is one leaf that needs no entries.
+import ./policy { Entry, Policy, spent_on, stays_within }
 import ./prefixes { Family, Prefix }
-import ./spans { Address, Span }
-import ./wide
+import ./spans { Address }
+import ./tiling { Tiling }
+import ./wide { Wide }
 
 part proofs/tree
 
 pub type Tree {
-  pub readonly span: ProofOnly<Span>,
+  pub readonly region: ProofOnly<Prefix>,
+  pub readonly core: ProofOnly<Prefix>,
   pub readonly merged: Entry?,  // This one entry covers the tree. It's none if it's ruled out.
-  pub readonly children: List<Tree>,  // There are none or two, in order of address.
-  pub readonly fewest: Size,  // No fewer entries can cover the tree.
-  pub readonly most: Size,  // This many entries cover it with no extra addresses.
+  pub readonly parts: Parts,
+  pub readonly fewest: Wide,  // No fewer entries can cover the tree.
+  pub readonly most: Wide,    // More entries than this would save nothing.
 }
-  claim @fewest <= @most
-  claim if @merged is some(entry) {
-    entry.prefix.start == @span.start and entry.prefix.end() == @span.end.value() and @fewest == 1
-  }
-  claim if @children is [left, right] {
-    are_inside(@span, left.span, right.span)
-      and left.fewest > 0
-      and right.fewest > 0
-      and @most == left.most + right.most
-      and (@merged is not none or @fewest == left.fewest + right.fewest)
-  } else {
-    @children.size == 0
-      and if @merged is some(entry) { @most == 1 and entry.extra == wide.zero } else { @most == 0 }
-  }
+  claim @fewest.value() == if @merged is none { @parts.fewest() } else { 1 }
+  claim @most.value() == @parts.most() and @fewest.value() <= @most.value()
 
-pub spec fn are_inside(span: Span, left: Span, right: Span) -> Bool {
-  span.start.value() <= left.start.value()
-    and left.end.value() <= right.start.value()
-    and right.end.value() <= span.end.value()
+// How a tree can be covered without its merger.
+pub type Parts =
+  | nothing_wanted
+  | indivisible
+  | tiles(Frozen<Tiling>)  // Few nodes have one, so it's kept out of line.
+  | halves(Frozen<Halves>)
+
+pub data Halves { left: Tree, right: Tree }
+
+spec fn Parts.fewest(self) -> Int {
+  if self is :halves(both) { both.left.fewest.value() + both.right.fewest.value() } else { @most() }
 }
 
-// The tree is right about this policy, within its own span.
+spec fn Parts.most(self) -> Int {
+  match self {
+    :nothing_wanted => 0
+    :indivisible => 1
+    :tiles(tiling) => 1 << (tiling.prefix.host_bits - tiling.host_bits)
+    :halves(both) => both.left.most.value() + both.right.most.value()
+  }
+}
+
+// The tree is right about this policy, within its own region.
 pub spec fn Tree.fits(self, policy: Policy) -> Bool {
-  (if @merged is some(entry) { policy.allows(entry) })
-    and if @children is [left, right] {
-      left.fits(policy)
-        and right.fits(policy)
-        and divides(policy, @span, @merged, left.span, right.span)
-    } else if @merged is none {
-      not policy.wanted.overlaps(@span)
-    } else {
-      policy.wanted.has(@span.start.value())
-    }
+  if @parts is :nothing_wanted { return @merged is none and not policy.wants_some(@region) }
+
+  is_core(policy, @region, @core) and is_merger(policy, @region, @core, @merged) and match @parts {
+    :halves(both) => both.left.fits(policy)
+      and both.right.fits(policy)
+      and @core.has_halves(both.left.region, both.right.region)
+      and both.left.fewest.value() > 0
+      and both.right.fewest.value() > 0
+    :tiles(tiling) =>
+      tiling.prefix == @core and tiling.host_bits < @core.host_bits and tiling.fits(policy)
+    else =>
+      @merged is some(entry) and (entry.extra.value() == 0 or has_nothing_below(policy, @core))
+  }
 }
 
-// The two sides have all that's wanted in `span`. A prefix that reaches into both is forbidden, or
-// else is no better than `merged`.
-pub spec fn divides(policy: Policy, span: Span, merged: Entry?, left: Span, right: Span) -> Bool {
-  (every address: Address {
-    if span.has(address.number) and policy.wanted.has(address.number) {
-      left.has(address.number) or right.has(address.number)
-    }
+// Something in the region is wanted, and all of that is in `core`.
+pub spec fn is_core(policy: Policy, region: Prefix, core: Prefix) -> Bool {
+  core.is_inside(region) and policy.wants_some(core) and every address: Address {
+    if region.has(address.number) and policy.wanted.has(address.number) { core.has(address.number) }
+  }
+}
+
+// Any prefix of an allowed length between the core and the region holds `merged`, or is forbidden.
+pub spec fn is_merger(policy: Policy, region: Prefix, core: Prefix, merged: Entry?) -> Bool {
+  (if merged is some(entry) {
+    policy.allows(entry) and core.is_inside(entry.prefix) and entry.prefix.is_inside(region)
   })
     and every prefix: Prefix {
-      if prefix.meets(left) and prefix.meets(right) {
-        prefix.holds(span) and (merged is not none or policy.forbids(span))
+      if policy.allows_length(prefix) and core.is_inside(prefix) and prefix.is_inside(region) {
+        if merged is some(entry) { entry.prefix.is_inside(prefix) } else { policy.forbids(prefix) }
       }
     }
 }
 
+pub spec fn has_nothing_below(policy: Policy, core: Prefix) -> Bool {
+  every host_bits in 0..core.host_bits { not policy.lengths.has(core.family, host_bits) }
+}
+
 pub spec fn Tree.is_for(self, policy: Policy, family: Family) -> Bool {
-  @is_for_part(policy, family.span())
+  @fits(policy) and @region == Prefix.whole(family)
 }
 
 pub fn Tree.of(policy: Policy, family: Family) -> Tree {
@@ -77,54 +95,65 @@ pub fn Tree.of(policy: Policy, family: Family) -> Tree {
   whole = Prefix.whole(family)
   if policy.wanted.overlaps(whole.span()) { return grow(policy, whole) }
 
-  Tree { span: proof_only(whole.span()), merged: none, children: [], fewest: 0, most: 0 }
+  node(whole, whole, none, :nothing_wanted)
 }
 
-spec fn Tree.is_for_part(self, policy: Policy, part: Span) -> Bool {
-  @fits(policy)
-    and part.start.value() <= @span.start.value()
-    and @span.end.value() <= part.end.value()
-    and every address: Address {
-      if part.has(address.number) and policy.wanted.has(address.number) {
-        @span.has(address.number)
-      }
+// Returns the tree for the wanted addresses in `region`, which has to have some.
+fn grow(policy: Policy, region: Prefix) -> Tree {
+  claim result.fits(policy) and result.region == region and result.fewest.value() > 0
+
+  core = region.narrowed_to(policy.wanted.extent_in(region.span()))
+  tightest = Entry { prefix: core, extra: policy.wanted.count_missing(core.span()) }
+  merged = merger(policy, region, tightest)
+  is_exact = merged is some(entry) and entry.extra == wide.zero
+  if not is_exact and policy.lengths.widest_below(core.family, core.host_bits) is some(host_bits) {
+    if tightest.extra == wide.zero {
+      return node(region, core, merged, :tiles(Frozen.of(Tiling { prefix: core, host_bits })))
     }
+
+    (lower, upper) = core.halves()
+    both = Halves { left: grow(policy, lower), right: grow(policy, upper) }
+    return node(region, core, merged, :halves(Frozen.of(both)))
+  }
+
+  node(region, core, merged else panic("a policy has no blocked address"), :indivisible)
 }
 
-// Returns the tree for the wanted addresses in `within`, which has to have some.
-fn grow(policy: Policy, within: Prefix) -> Tree {
-  claim result.is_for_part(policy, within.span())
+// Widens an entry to an allowed length. Returns none if it would then be forbidden, or outgrow the
+// region, where it's the merger of a node above.
+fn merger(policy: Policy, region: Prefix, tightest: Entry) -> Entry? {
+  proved require tightest.prefix.is_inside(region)
+  proved require tightest.extra.value() == policy.wanted.missing_from(tightest.prefix.span())
+  claim is_merger(policy, region, tightest.prefix, result)
 
-  prefix = within.narrowed_to(policy.wanted.extent_in(within.span()))
-  span = prefix.span()
-  entry = Entry { prefix, extra: policy.wanted.count_missing(span) }
-  if entry.extra == wide.zero {
-    proof policy.wanted.has_all_if_none_is_missing(span)
-    return Tree { span: proof_only(span), merged: entry, children: [], fewest: 1, most: 1 }
+  core = tightest.prefix
+  host_bits = try policy.lengths.narrowest_from(core.family, core.host_bits)
+  if host_bits > region.host_bits { return none }
+
+  var entry = tightest
+  if host_bits > core.host_bits {
+    prefix = region.part_at(core.start, host_bits)
+    entry = Entry { prefix, extra: policy.wanted.count_missing(prefix.span()) }
   }
 
-  (lower, upper) = prefix.halves()
-  merged = if policy.forbidden.overlaps(span) { none } else { some(entry) }
-  left = grow(policy, lower)
-  right = grow(policy, upper)
-  prove every other: Prefix {
-    if other.meets(left.span) and other.meets(right.span) { other.holds(span) }
-  } by {
-    prefixes.are_nested_or_apart(other, lower)
-    prefixes.are_nested_or_apart(other, upper)
-  }
-
-  prove divides(policy, span, merged, left.span, right.span)
-  fork(proof_only(span), merged, left, right)
+  if policy.forbidden.overlaps(entry.prefix.span()) { none } else { entry }
 }
 
-inline fn fork(span: ProofOnly<Span>, merged: Entry?, take left: Tree, take right: Tree) -> Tree {
-  proved require are_inside(span, left.span, right.span)
-  proved require if merged is some(entry) {
-    entry.prefix.start == span.start and entry.prefix.end() == span.end.value()
+inline fn node(region: Prefix, core: Prefix, merged: Entry?, take parts: Parts) -> Tree {
+  (fewest, most) = match parts {
+    :nothing_wanted => (wide.zero, wide.zero)
+    :indivisible => (wide.one, wide.one)
+    :tiles(tiling) => (tiling.size(), tiling.size())
+    :halves(both) =>
+      (both.left.fewest.plus(both.right.fewest), both.left.most.plus(both.right.most))
   }
 
-  fewest = if merged is none { left.fewest + right.fewest } else { 1 }
-  most = left.most + right.most
-  Tree { span, merged, children: [left, right], fewest, most }
+  Tree {
+    region: proof_only(region),
+    core: proof_only(core),
+    merged,
+    parts,
+    fewest: if merged is none { fewest } else { wide.one },
+    most,
+  }
 }

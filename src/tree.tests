@@ -2,10 +2,15 @@ import ./helpers { policy_of }
 
 // Writes a node as its prefix and extra addresses, or as x if it can't be an entry.
 fn outline(tree: Tree) -> Text {
-  node = if tree.merged is some(entry) { "{entry.prefix}+{entry.extra.digits()}" } else { "x" }
-  if tree.children.is_empty() { return node }
-  "{node}({tree.children.map(child => outline(child)).join(" ")})"
+  merged = if tree.merged is some(entry) { "{entry.prefix}+{entry.extra.digits()}" } else { "x" }
+  match tree.parts {
+    :halves(both) => "{merged}({outline(both.left)} {outline(both.right)})"
+    :tiles(tiling) => "{merged}({tiling.prefix} in {tiling.size().digits()})"
+    :indivisible | :nothing_wanted => merged
+  }
 }
+
+fn sizes(tree: Tree) -> Text { "{tree.fewest.digits()} to {tree.most.digits()}" }
 
 fn tree_of(wanted: Str, forbidden: Str = "", family: Family = :v4) -> Tree {
   Tree.of(policy_of(wanted, forbidden), family)
@@ -19,13 +24,13 @@ test "a fork is the smallest prefix that holds both sides" {
   tree = tree_of("10.0.0.1-10.0.0.3 10.0.0.200")
   expect outline(tree)
     == "10.0.0.0/24+252(10.0.0.0/30+1(10.0.0.1/32+0 10.0.0.2/31+0) 10.0.0.200/32+0)"
-  expect (tree.fewest, tree.most) == (1, 3)
+  expect sizes(tree) == "1 to 3"
 }
 
 test "a forbidden address rules out the prefixes above it" {
   tree = tree_of("10.0.0.1-10.0.0.3 10.0.0.200", "10.0.0.100")
   expect outline(tree) == "x(10.0.0.0/30+1(10.0.0.1/32+0 10.0.0.2/31+0) 10.0.0.200/32+0)"
-  expect (tree.fewest, tree.most) == (2, 3)
+  expect sizes(tree) == "2 to 3"
 }
 
 test "the families are never merged" {
@@ -36,5 +41,12 @@ test "the families are never merged" {
 
 test "a family needs no entries if nothing in it is wanted" {
   tree = tree_of(each("", "::1"), "10.0.0.1")
-  expect (outline(tree), tree.fewest, tree.most) == ("x", 0, 0)
+  expect outline(tree) == "x" and sizes(tree) == "0 to 0"
+}
+
+test "a prefix is widened or cut up to an allowed length" {
+  tree = Tree.of(policy_of("10.0.0.0/15 10.4.0.0/24 10.4.2.7 10.4.2.9", "", "8,16-24"), :v4)
+  expect outline(tree)
+    == "10.0.0.0/8+16645886(x(10.0.0.0/15 in 2) 10.4.0.0/22+766(10.4.0.0/24+0 10.4.2.0/24+254))"
+  expect sizes(tree) == "1 to 4"
 }

@@ -23,6 +23,13 @@ pub fn of(number: Int) -> Wide {
   Wide { low: u64(number) }
 }
 
+pub fn Wide.at_most(self, limit: Int) -> Int {
+  require limit >= 0
+  claim result == min(@value(), limit)
+
+  if self < of(limit) { Int(@low) } else { limit }
+}
+
 pub inline fn Wide.plus(self, other: Wide) -> Wide {
   claim result.value() == @value() + other.value()
 

@@ -48,3 +48,15 @@ pub proof fn Policy.extras_add_up(self, entries: [Entry], to: Int) {
     prove @extra_between(entries, end, to) == 0
   }
 }
+
+// Counts the entries that lie in the region.
+pub spec fn spent_on(entries: [Entry], region: Prefix) -> Int {
+  entries.count(entry => entry.prefix.is_inside(region))
+}
+
+// No entry reaches both into the region and out of it.
+pub spec fn stays_within(entries: [Entry], region: Prefix) -> Bool {
+  every entry in entries {
+    if entry.prefix.meets(region) { entry.prefix.is_inside(region) }
+  }
+}
