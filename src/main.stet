@@ -5,6 +5,7 @@ import cli
 import io
 import system
 import ./allowlist { LimitsTooSmall, Shortfall }
+import ./lengths { LengthList, Lengths, V4LengthList, any_length }
 import ./limits { Limits }
 import ./policy { Blocked, Conflict, Policy }
 import ./ranges { BadLines, Line, Range }
@@ -14,12 +15,14 @@ import ./wide { Wide }
 
 // Covers the wanted ranges with a limited number of prefixes, and the fewest extra addresses.
 data Options {
-  wanted: Files,           // a file with an address, a prefix or FIRST-LAST on each line
-  limit: Size,             // the most entries that the list may have
-  forbid: List<cli.File>,  // a file of ranges that must stay out
-  show_extra: Bool,        // list the extra addresses under each entry, as well as counting them
-  v4_limit: Size?,         // the most IPv4 entries that the list may have
-  v6_limit: Size?,         // the most IPv6 entries that the list may have
+  wanted: Files,              // a file with an address, a prefix or FIRST-LAST on each line
+  limit: Size,                // the most entries that the list may have
+  forbid: List<cli.File>,     // a file of ranges that must stay out
+  show_extra: Bool,           // list the extra addresses under each entry, as well as counting them
+  v4_limit: Size?,            // the most IPv4 entries that the list may have
+  v6_limit: Size?,            // the most IPv6 entries that the list may have
+  v4_lengths: V4LengthList?,  // the lengths that IPv4 entries may have, such as 8,16-32
+  v6_lengths: LengthList?,    // the lengths that IPv6 entries may have, such as 32-64,128
 }
 
 type Files = List<cli.File> where it.size > 0
@@ -29,7 +32,9 @@ Options is cli.Cli {
   limit as "-n --limit N",
   forbid as "-f --forbid FILE",
   v4_limit as "--v4-limit N",
-  v6_limit as "--v6-limit N"
+  v6_limit as "--v6-limit N",
+  v4_lengths as "--v4-lengths LIST",
+  v6_lengths as "--v6-lengths LIST"
 }
 
 table Reason  | exit_code: u8 {
@@ -63,9 +68,15 @@ spec fn is_answer(text: [u8], options: Options) -> Bool {
 spec fn is_asked_for(policy: Policy, limits: Limits, options: Options) -> Bool {
   is_read_from(policy.wanted, options.wanted)
     and is_read_from(policy.forbidden, options.forbid)
+    and has_lengths_of(policy.lengths, options)
     and limits.total == options.limit
     and limits.v4 == options.v4_limit
     and limits.v6 == options.v6_limit
+}
+
+spec fn has_lengths_of(allowed: Lengths, options: Options) -> Bool {
+  allowed.v4 == (options.v4_lengths else any_length)
+    and allowed.v6 == (options.v6_lengths else any_length)
 }
 
 fn failure(reason: Reason, take message: Text) -> Failure {
@@ -187,6 +198,19 @@ spec fn is_conflict(options: Options) -> Bool {
   }
 }
 
+// Every allowed entry for some wanted address has a forbidden one.
+spec fn is_blocked(options: Options) -> Bool {
+  any Policy.of(wanted, forbidden, allowed) failed Blocked(_) {
+    has_lengths_of(allowed, options)
+      and (any read_ranges(files) returned listed {
+        files == options.wanted and wanted == listed.map(range => range.span)
+      })
+      and (any read_ranges(files) returned listed {
+        files == options.forbid and forbidden == listed.map(range => range.span)
+      })
+  }
+}
+
 fn line_with(address: Wide, listed: [Range]) -> Line {
   range = listed.first_where(range => range.span.start <= address < range.span.end)
     else panic("the address came from these ranges")
@@ -196,19 +220,24 @@ fn line_with(address: Wide, listed: [Range]) -> Line {
 fn read_policy(options: Options) -> Policy {
   claim if succeeds { is_read_from(result.wanted, options.wanted) }
   claim if succeeds { is_read_from(result.forbidden, options.forbid) }
+  claim if succeeds { has_lengths_of(result.lengths, options) }
 
-  // Files that could be read are refused only if a wanted range overlaps a forbidden one.
+  // Files that could be read are refused only if a wanted range overlaps a forbidden one, or the
+  // allowed lengths can't keep the two apart.
   claim if fails Failure { reason, .. } {
     if read_ranges failed _ {
       reason == :bad_input
     } else {
-      reason == :impossible and is_conflict(options)
+      reason == :impossible and (is_conflict(options) or is_blocked(options))
     }
   }
 
   wanted = read_ranges(options.wanted)
   forbidden = read_ranges(options.forbid)
-  Policy.of(wanted.map(range => range.span), forbidden.map(range => range.span)) catch e {
+  Policy.of(wanted.map(range => range.span), forbidden.map(range => range.span), Lengths {
+    v4: options.v4_lengths else any_length,
+    v6: options.v6_lengths else any_length,
+  }) catch e {
     reason: Text = match e {
       Conflict { address } =>
         "{line_with(address, wanted)} is wanted and overlaps {line_with(address, forbidden)}"

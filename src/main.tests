@@ -149,6 +149,97 @@ test "each limit that's too small gets a line" with scenarios {
   })
 }
 
+test "a wanted range is split or widened to an allowed length" with scenarios {
+  expected = """
+    10.0.0.0/16         # 0 extra addresses
+    10.1.0.0/16         # 0 extra addresses
+    10.4.0.0/22         # 767 extra addresses
+    #   10.4.1.0-10.4.2.6
+    #   10.4.2.8-10.4.3.255
+    # 3 entries (limit 3), 767 extra addresses in all.
+    # One more entry would save 512 extra addresses.
+
+    """
+  earlier = each("", " --v4-lengths 32", " --v6-lengths 0")
+  with_tool(() => {
+    write_file("wanted", "10.0.0.0/15\n10.4.0.0/24\n10.4.2.7\n")
+    expect run_command("wanted -n 3{earlier} --v4-lengths 16-24,8 --show-extra")
+      == CommandResult { stdout: expected }
+  })
+}
+
+test "a range is split where widening it would let in a forbidden address" with scenarios {
+  expected = """
+    10.0.0.0/24         # 252 extra addresses
+    10.0.1.6/32         # 0 extra addresses
+    10.0.1.7/32         # 0 extra addresses
+    # 3 entries (limit 5), 252 extra addresses in all.
+    # One more entry would save 252 extra addresses.
+
+    """
+  with_tool(() => {
+    write_file("wanted", "10.0.0.8/30\n10.0.1.6/31\n")
+    write_file("banned", "10.0.1.200\n")
+    expect run_command("wanted -f banned -n 5 --v4-lengths 16,24,32")
+      == CommandResult { stdout: expected }
+  })
+}
+
+test "the saving is found without listing the entries that it takes" with scenarios {
+  expected = """
+    2001:db8::/79       # 281,474,976,710,656 extra addresses
+    # 1 entry (limit 281,474,976,710,655), 281,474,976,710,656 extra addresses in all.
+    # One more entry would save 281,474,976,710,656 extra addresses.
+
+    """
+  with_tool(() => {
+    write_file("wanted", "2001:db8::/80\n")
+    expect run_command("wanted -n {(1 << 48) - 1} --v6-lengths 79,128")
+      == CommandResult { stdout: expected }
+  })
+}
+
+test "a blocked address is reported after a conflict, and before any limit" with scenarios {
+  blocked = "no limit works, since every allowed entry for part of wanted:2: 10.0.2.7"
+    + " overlaps banned:3: 10.0.2.1, which is forbidden"
+  conflict = "no limit works, since lab:1: 2001:db8::/64 is wanted"
+    + " and overlaps lab:1: 2001:db8::/64, which is forbidden"
+  with_tool(() => {
+    write_file("wanted", "10.0.5.1\n10.0.2.7\n10.0.0.0/24\n")
+    write_file("banned", "10.0.5.2\n10.0.2.9\n10.0.2.1\n10.0.1.0/24\n")
+    arguments = "wanted -f banned -n 0 --v4-lengths 8-24"
+    expect run_command(arguments) == refusal(1, [blocked])
+    expect run_command("lab {arguments} -f lab") == refusal(1, [conflict])
+  })
+}
+
+test "the smallest limits are exact, however large they are" with scenarios {
+  messages = [
+    "an IPv4 limit of 1 can't be met; the smallest IPv4 limit that works is 2",
+    "a limit of 60 can't be met; the smallest limit that works is 340282366920938463463374607431768211458",
+  ]
+  with_tool(() => {
+    write_file("wanted", "10.0.0.0/15\n::/0\n")
+    expect run_command("wanted -n 60 --v4-lengths 16-32 --v4-limit 1 --v6-lengths 128")
+      == refusal(1, messages)
+  })
+}
+
+test "a bad list of lengths is refused, and its option is named" with scenarios {
+  not_a_list = " must be a list of prefix lengths, such as 8,16-32"
+  (option, list, problem) = each(
+    ("--v4-lengths", "8,16-33", ": can't have a length above 32"),
+    ("--v4-lengths", "", not_a_list),
+    ("--v4-lengths", "24-16", not_a_list),
+    ("--v6-lengths", "64,", not_a_list),
+    ("--v6-lengths", "129", not_a_list),
+  )
+  with_tool(() => {
+    expect run_command("offices -n 5 {option}={list}")
+      == refusal(2, ["{option}{problem} (see --help)"])
+  })
+}
+
 test "every forbidden file counts" with scenarios {
   with_tool(() => {
     expect run_command("offices hosts -n 3 -f guests -f printer")
