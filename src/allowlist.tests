@@ -1,4 +1,6 @@
-import ./helpers { policy_of, spans_of }
+import ./helpers { lengths_of, policy_of, spans_of }
+import ./lengths { LengthList, Lengths }
+import ./policy { Blocked }
 import ./spans { Span }
 
 fn summary(wanted: Str, limit: Size, forbidden: Str = "") -> Text {
@@ -65,14 +67,17 @@ test "the count is exact past 2^128" {
 type Mark = neither | wanted | forbidden
 
 // Returns the fewest extra addresses with which `limit` entries cover the world from `at` on.
-fn least_extra(world: [Mark], at: Size, limit: Int) -> Int? {
+fn least_extra(world: [Mark], at: Size, limit: Int, sizes: [Int] = [1, 2, 4, 8, 16]) -> Int? {
   if at == world.size { return 0 }
 
   var costs = List<Int>()
-  if world[at] != :wanted and least_extra(world, at + 1, limit) is some(rest) { costs.push(rest) }
-  for size in [1, 2, 4, 8, 16].filter(size => size <= world.size) {
+  if world[at] != :wanted and least_extra(world, at + 1, limit, sizes) is some(rest) {
+    costs.push(rest)
+  }
+
+  for size in sizes {
     if limit == 0 or at % size != 0 or world[at..at + size].has(:forbidden) { continue }
-    if least_extra(world, at + size, limit - 1) is some(rest) {
+    if least_extra(world, at + size, limit - 1, sizes) is some(rest) {
       costs.push(world[at..at + size].count(mark => mark == :neither) + rest)
     }
   }
@@ -121,12 +126,44 @@ test "agrees with trying every list" (world: [Mark; 16]) {
   }
 }
 
-// For the limits, the model has a small world in each family, and tries every way to share them.
-type Limit = Int where 0 <= it <= 5
-data World { marks: [Mark; 8], limit: Limit? }
+// For the lengths and the family limits, the model has a small world in each family, and tries
+// every way to share the entries. Each bit of `size_bits` allows entries of that many addresses.
+type Limit = Int where 0 <= it <= 7
+type SizeBits = Int where 1 <= it <= 15
+data World { marks: [Mark; 8], limit: Limit?, size_bits: SizeBits }
+
+fn World.sizes(self) -> List<Int> { [1, 2, 4, 8].filter(size => (@size_bits & size) != 0) }
+
+fn World.lengths(self, bits: Int) -> LengthList {
+  lengths_of(@sizes().map(size => "{bits - u64(size).trailing_zeros()}").join(",")).v6
+}
+
+// Most drawn worlds have too many forbidden addresses for any wide entry.
+fn World.with_forbidden_as(self, other: Mark) -> World {
+  var world = self
+  for edit mark in world.marks {
+    if mark == :forbidden { mark = other }
+  }
+
+  world
+}
+
+fn World.blocked(self, origin: Wide) -> Blocked? {
+  for at, mark in @marks {
+    blocks = @sizes().map(size => @marks[at - at % size..][..size])
+    if mark == :wanted and blocks.all(block => block.has(:forbidden)) {
+      lowest = at - at % blocks[0].size + (blocks[0].find(:forbidden) else panic("it has one"))
+      return Blocked { wanted: origin.plus(wide_of(at)), forbidden: origin.plus(wide_of(lowest)) }
+    }
+  }
+
+  none
+}
 
 // Returns the fewest extra addresses for each number of entries.
-fn World.costs(self) -> List<Int?> { List.filled_by(9, size => least_extra(@marks, 0, size)) }
+fn World.costs(self) -> List<Int?> {
+  List.filled_by(9, limit => least_extra(@marks, 0, limit, @sizes()))
+}
 
 fn World.fewest(self) -> Int {
   @costs().find_where(cost => cost is not none) else panic("an entry for each address is enough")
@@ -149,19 +186,26 @@ fn best_share(v4: World, v6: World, limits: Limits) -> (Int, Int) {
   found.min() else panic("the limits are large enough")
 }
 
-test "agrees with trying every share between the families" (v4: World, v6: World) {
+fn expect_to_agree(v4: World, v6: World) {
   both = spans_of("255.255.255.248 ::")
+  blocked = v4.blocked(both[0].start) else v6.blocked(both[1].start)
   policy = Policy.of(
     marked(v4.marks, :wanted, both[0].start) + marked(v6.marks, :wanted, both[1].start),
     marked(v4.marks, :forbidden, both[0].start) + marked(v6.marks, :forbidden, both[1].start),
-  )
+    Lengths { v4: v4.lengths(32), v6: v6.lengths(128) },
+  ) catch Blocked(found) {
+    expect found == blocked
+    return
+  }
+
+  expect blocked is none
   needs: [(Family?, Int); 3] = [
     (:v4, v4.fewest()),
     (:v6, v6.fewest()),
     (none, v4.fewest() + v6.fewest()),
   ]
 
-  for total in 0..12 {
+  for total in 0..17 {
     limits = Limits { total, v4: v4.limit, v6: v6.limit }
     var shortfalls = List<Shortfall>()
     for at, (family, fewest) in needs {
@@ -181,5 +225,17 @@ test "agrees with trying every share between the families" (v4: World, v6: World
     expect list.saving == wide_of(max(extra - with_v4, extra - with_v6))
     expect list.entries.count(entry => entry.prefix.family == :v4) <= (limits.v4 else total)
     expect list.entries.count(entry => entry.prefix.family == :v6) <= (limits.v6 else total)
+    for entry in list.entries {
+      world = if entry.prefix.family == :v4 { v4 } else { v6 }
+      expect world.sizes().has(1 << entry.prefix.host_bits)
+    }
   }
+}
+
+test "agrees with trying every allowed list in both families" (v4: World, v6: World) {
+  expect_to_agree(v4.with_forbidden_as(each(Mark.all)), v6.with_forbidden_as(each(Mark.all)))
+}
+
+test "agrees with trying every share between the families" (v4: World, v6: World) {
+  expect_to_agree(World { ..v4, size_bits: 15 }, World { ..v6, size_bits: 15 })
 }
