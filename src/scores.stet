@@ -175,10 +175,11 @@ fn least_extras(left: [Score], right: [Score], from: Int, to: Int, ceiling: Wide
 
   var least = List.filled(to - from + 1, ceiling)
   for a in left {
+    offset = a.size - from
     for b in right[count_within(right, from - a.size - 1)..count_within(right, to - a.size)] {
       extra = a.extra.plus(b.extra)
-      at = a.size + b.size - from
-      if extra < least[at] { least[at] = extra }
+      edit slot = least[offset + b.size]
+      if extra < slot { slot = extra }
     }
   }
 
