@@ -1,11 +1,17 @@
 // Squeezes what's wanted into a limited number of entries.
 import ./limits { Limits, count_in }
-import ./policy { Candidate, Entry, Policy, are_in_order }
-import ./prefixes { Family }
-import ./scores { Score, Split }
+import ./policy {
+  Candidate, Entry, Policy, are_in_order, covers, covers_joined, spent_on, stays_within,
+  total_extra,
+}
+import ./prefixes { Family, Prefix }
+import ./scores { Score, Split, are_steps }
 import ./search { Table }
+import ./spans { Address }
 import ./tree { Tree }
 import ./wide { Wide }
+
+part proofs/allowlist
 
 pub data Allowlist {
   entries: List<Entry>,
@@ -92,26 +98,37 @@ pub fn squeeze(policy: Policy, limits: Limits) -> Allowlist {
 
   v4 = Tree.of(policy, :v4)
   v6 = Tree.of(policy, :v6)
-  check_limits(limits, v4.fewest, v6.fewest)
+  shortfalls = find_shortfalls(limits, v4.fewest, v6.fewest)
+  if not shortfalls.is_empty() {
+    proof shortfalls_are_exact(policy, limits, v4, v6, shortfalls)
+    fail LimitsTooSmall { shortfalls }
+  }
 
   v4_table = family_table(v4, v6, limits.v4, limits.total)
   v6_table = family_table(v6, v4, limits.v6, limits.total)
   best = share(v4_table, v6_table, limits, none)
   with_v4 = share(v4_table, v6_table, limits, :v4)
   with_v6 = share(v4_table, v6_table, limits, :v6)
+  spec solved = Solved { policy, limits, v4, v6, v4_table, v6_table }
+  proof solved.share_is_best(best, none)
+  proof solved.share_is_best(with_v4, :v4)
+  proof solved.share_is_best(with_v6, :v6)
 
-  Allowlist {
-    entries: search.choose(v4, v4_table, best.left) + search.choose(v6, v6_table, best.right),
-    extra: best.total.extra,
-    saving: best.total.extra.minus(min(with_v4.total.extra, with_v6.total.extra)),
-  }
+  v4_entries = search.choose(v4, v4_table, best.left)
+  v6_entries = search.choose(v6, v6_table, best.right)
+  proof families_join(policy, v4_entries, v6_entries)
+
+  extra = best.total.extra
+  saving = extra.minus(min(with_v4.total.extra, with_v6.total.extra))
+  Allowlist { entries: v4_entries + v6_entries, extra, saving }
 }
 
-fn check_limits(limits: Limits, v4_fewest: Wide, v6_fewest: Wide) {
-  shortfalls = shortfall_of(limits, :v4, v4_fewest)
+fn find_shortfalls(limits: Limits, v4_fewest: Wide, v6_fewest: Wide) -> List<Shortfall> {
+  claim are_shortfalls(result, limits, v4_fewest.value(), v6_fewest.value())
+
+  shortfall_of(limits, :v4, v4_fewest)
     + shortfall_of(limits, :v6, v6_fewest)
     + shortfall_of(limits, none, v4_fewest.plus(v6_fewest))
-  if not shortfalls.is_empty() { fail LimitsTooSmall { shortfalls } }
 }
 
 fn shortfall_of(limits: Limits, family: Family?, smallest: Wide) -> List<Shortfall> {
@@ -121,6 +138,8 @@ fn shortfall_of(limits: Limits, family: Family?, smallest: Wide) -> List<Shortfa
 
 // Makes the table for each budget that a family could be left with, and for one entry more.
 fn family_table(tree: Tree, other: Tree, own_limit: Size?, total: Size) -> Table {
+  claim is_family_table(result, tree, other, own_limit, total)
+
   limit = own_limit else total
   low = min(limit, total - other.most.at_most(total))
   high = min(limit, total - other.fewest.at_most(total))
@@ -129,6 +148,9 @@ fn family_table(tree: Tree, other: Tree, own_limit: Size?, total: Size) -> Table
 
 // Shares the entries between the families. The one that's `raised` may have one more.
 fn share(v4: Table, v6: Table, limits: Limits, raised: Family?) -> Split {
+  proved require are_steps(v4.steps) and are_steps(v6.steps)
+  claim is_best_share(result, v4.steps, v6.steps, limits, raised)
+
   scores.best_split(
     steps_within(v4.steps, limits.v4, raised == :v4),
     steps_within(v6.steps, limits.v6, raised == :v6),
@@ -137,6 +159,16 @@ fn share(v4: Table, v6: Table, limits: Limits, raised: Family?) -> Split {
 }
 
 fn steps_within(steps: [Score], own_limit: Size?, is_raised: Bool) -> [Score] {
+  proved require are_steps(steps)
+  claim are_steps(result)
+  claim every step in result {
+    steps.has(step) and is_within(step.size, own_limit, is_raised)
+  }
+
+  claim every step in steps {
+    if is_within(step.size, own_limit, is_raised) { result.has(step) }
+  }
+
   limit = own_limit else return steps
   steps[..scores.count_within(steps, if is_raised { limit + 1 } else { limit })]
 }

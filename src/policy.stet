@@ -155,13 +155,13 @@ fn Policy.first_blocked(self, family: Family) -> Blocked? {
   whole = Prefix.whole(family)
   for span in @wanted.touching(whole.span()) {
     for end in [span.start, span.end.minus(wide.one)] {
-      narrowest = whole.part_at(end, host_bits).span()
-      if @forbidden.overlaps(narrowest) {
-        return Blocked {
-          wanted: @wanted.extent_in(narrowest).start,
-          forbidden: @forbidden.extent_in(narrowest).start,
-        }
-      }
+      narrowest = whole.part_at(end, host_bits)
+      if not @forbidden.overlaps(narrowest.span()) { continue }
+
+      wanted = @wanted.extent_in(narrowest.span()).start
+      forbidden = @forbidden.extent_in(narrowest.span()).start
+      proof narrowest_is_inseparable(@lengths, narrowest, wanted.value(), forbidden.value())
+      return Blocked { wanted, forbidden }
     }
   }
 

@@ -98,7 +98,12 @@ pub proof fn are_nested_or_apart(a: Prefix, b: Prefix) {
   }
 }
 
-proof fn smaller_is_inside_or_apart(small: Prefix, large: Prefix) {
+pub proof fn inner_is_no_wider(inner: Prefix, outer: Prefix) {
+  require inner.is_inside(outer)
+  claim inner.family == outer.family and inner.host_bits <= outer.host_bits <= outer.family.bits
+}
+
+pub proof fn smaller_is_inside_or_apart(small: Prefix, large: Prefix) {
   require small.host_bits <= large.host_bits
   claim small.end() <= large.start.value()
     or large.end() <= small.start.value()
@@ -130,6 +135,8 @@ pub fn Prefix.halves(self) -> (Prefix, Prefix) {
   require @host_bits > 0
   claim result.0.start == @start and result.0.span().end == result.1.start
   claim result.1.span().end == @span().end
+  claim result.0.family == @family and result.0.host_bits == @host_bits - 1
+  claim result.1.family == @family and result.1.host_bits == @host_bits - 1
 
   host_bits = @host_bits - 1
   middle = @start.plus(wide.power_of_two(host_bits))

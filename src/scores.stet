@@ -82,17 +82,17 @@ pub fn best(steps: [Score], budget: Int) -> Score? {
 // A step from each side, and their sum.
 pub data Split { left: Score, right: Score, total: Score }
 
+pub spec fn Split.is_of(self, left: [Score], right: [Score]) -> Bool {
+  left.has(@left)
+    and right.has(@right)
+    and @total.extra.value() == @left.extra.value() + @right.extra.value()
+    and @total.size == @left.size + @right.size
+}
+
 // Returns none if the budget is too small for both sides. A tie gives the left the fewest entries.
 pub fn best_split(left: [Score], right: [Score], budget: Int) -> Split? {
   proved require are_steps(right)
-  claim if result is some(split) {
-    left.has(split.left)
-      and right.has(split.right)
-      and split.total.extra.value() == split.left.extra.value() + split.right.extra.value()
-      and split.total.size == split.left.size + split.right.size
-      and split.total.size <= budget
-  }
-
+  claim if result is some(split) { split.is_of(left, right) and split.total.size <= budget }
   claim every a in left {
     every b in right {
       if a.size + b.size <= budget {
@@ -113,6 +113,15 @@ pub fn best_split(left: [Score], right: [Score], budget: Int) -> Split? {
   found
 }
 
+// Finds the pair that one of the steps from `sums` was made of.
+pub fn split_of(step: Score, left: [Score], right: [Score]) -> Split {
+  proved require are_steps(right)
+  claim result.is_of(left, right) and result.total == step
+
+  if best_split(left, right, step.size) is some(split) and split.total == step { return split }
+  panic("a step is the best sum of its size")
+}
+
 // Returns the steps of a list that's made of two parts, for the budgets from `low` to `high`.
 pub fn sums(left: [Score], right: [Score], low: Int, high: Int) -> List<Score> {
   proved require are_steps(left) and are_steps(right)
@@ -127,9 +136,51 @@ pub fn sums(left: [Score], right: [Score], low: Int, high: Int) -> List<Score> {
 
   // It takes the sizes a batch at a time, and jumps over those that no pair adds up to.
   while next_size(left, right, done) is some(from) and from <= high {
+    invariant done >= low and steps.size > 0 and are_steps(steps)
+    invariant every step in steps { step.size <= done and is_a_sum(step, left, right) }
+    invariant matches_sums(steps, left, right, low, done)
+
     done = min(from + 2 * (left.size + right.size), high)
-    for at, extra in least_extras(left, right, from, done, steps[steps.size - 1].extra) {
-      if extra < steps[steps.size - 1].extra { steps.push(Score { extra, size: from + at }) }
+    steps += sums_below(steps[steps.size - 1].extra, left, right, from, done)
+  }
+
+  steps
+}
+
+// Returns the steps of the sizes in `from..=to` that have fewer extra addresses than `ceiling`.
+fn sums_below(ceiling: Wide, left: [Score], right: [Score], from: Int, to: Int) -> List<Score> {
+  proved require are_steps(right) and from <= to
+  claim are_steps(result)
+  claim every step in result {
+    from <= step.size <= to and step.extra.value() < ceiling.value() and is_a_sum(step, left, right)
+  }
+
+  claim every a in left {
+    every b in right {
+      (extra, size) = (a.extra.value() + b.extra.value(), a.size + b.size)
+      if from <= size <= to and extra < ceiling.value() { is_matched(result, size, extra, size) }
+    }
+  }
+
+  least = least_extras(left, right, from, to, ceiling)
+  var steps = List<Score>(), lowest = ceiling
+  for at, extra in least {
+    invariant are_steps(steps) and lowest == (steps.last()?.extra else ceiling)
+    invariant every step in steps {
+      from <= step.size < from + at
+        and lowest.value() <= step.extra.value() < ceiling.value()
+        and step.extra == least[step.size - from]
+    }
+
+    invariant every done in 0..at {
+      if least[done].value() < ceiling.value() {
+        is_matched(steps, from + done, least[done].value(), from + done)
+      }
+    }
+
+    if extra < lowest {
+      steps.push(Score { extra, size: from + at })
+      lowest = extra
     }
   }
 

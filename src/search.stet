@@ -21,7 +21,8 @@ pub type Table {
 // The table has the best score for each budget from `low` to `high`, and each score can be had.
 pub spec fn Table.is_for(self, tree: Tree) -> Bool {
   most = tree.most.value()
-  are_steps(@steps)
+  @low <= @high
+    and are_steps(@steps)
     and (every step in @steps { tree.fewest.value() <= step.size <= most })
     and (if tree.merged is some(entry) { is_matched(@steps, 1, entry.extra.value(), 1) })
     and match tree.parts {
@@ -53,7 +54,7 @@ spec fn is_merged(tree: Tree, score: Score) -> Bool {
 
 // Makes the table for the budgets from `low` to `high`.
 pub fn Table.of(tree: Tree, low: Int, high: Int) -> Table {
-  require 0 <= low, 0 <= high
+  require 0 <= low <= high
   claim result.is_for(tree) and result.low == low and result.high == high
 
   var steps = List<Score>(), children = List<Table>()
@@ -80,6 +81,7 @@ pub fn Table.of(tree: Tree, low: Int, high: Int) -> Table {
 
 // A child only needs the budgets that its sibling could leave to it.
 fn child_table(child: Tree, sibling: Tree, low: Int, high: Int) -> Table {
+  require 0 <= low <= high
   claim result.is_for(child) and result.is_wide_enough(sibling, low, high)
 
   Table.of(child, low - sibling.most.at_most(low), high - sibling.fewest.at_most(high))
@@ -93,15 +95,28 @@ pub fn choose(tree: Tree, table: Table, score: Score) -> List<Entry> {
     if tree.fits(policy) { policy.is_cover(result, tree.region) }
   }
 
+  prove every policy: Policy {
+    if tree.fits(policy) { tree.is_covered_by_its_choices(policy) }
+  } by {
+    tree.choices_cover(policy)
+  }
+
   if score.size == 1 and tree.merged is some(entry) { return [entry] }
 
   match tree.parts {
     :halves(both) => {
       left = table.children[0]
       right = table.children[1]
-      split = scores.best_split(left.steps, right.steps, score.size)
-        else panic("the score is a sum of the children's")
-      choose(both.left, left, split.left) + choose(both.right, right, split.right)
+      split = scores.split_of(score, left.steps, right.steps)
+      lower = choose(both.left, left, split.left)
+      upper = choose(both.right, right, split.right)
+      prove every policy: Policy {
+        if tree.fits(policy) { policy.is_cover(lower + upper, tree.region) }
+      } by {
+        policy.covers_join(tree.region, both.left.region, lower, both.right.region, upper)
+      }
+
+      lower + upper
     }
     :indivisible => panic("the only score is the merger's")
     :tiles(tiling) => tiling.entries()

@@ -1,7 +1,9 @@
 // A wanted prefix whose own length isn't allowed, cut into narrower entries that are all alike.
-import ./policy { Entry, Policy, total_extra }
+import ./policy { Entry, Policy, has_one_over, spending_splits, spent_on, total_extra }
 import ./prefixes { Bits, Prefix }
 import ./wide { Wide }
+
+part proofs/tiling
 
 // `host_bits` is each entry's.
 pub data Tiling { prefix: Prefix, host_bits: Bits } where host_bits <= prefix.host_bits
@@ -23,10 +25,7 @@ pub fn Tiling.size(self) -> Wide {
 }
 
 pub fn Tiling.entries(self) -> List<Entry> {
-  claim result.size == 1 << (@prefix.host_bits - @host_bits) and total_extra(result) == 0
-  claim every policy: Policy {
-    if @fits(policy) { policy.is_cover(result, @prefix) }
-  }
+  claim result == @listing()
 
   if @prefix.host_bits == @host_bits { return [Entry { prefix: @prefix, extra: wide.zero }] }
 

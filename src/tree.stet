@@ -4,7 +4,10 @@
 // there. Its merger is the narrowest allowed entry over the core, since a wider one could only let
 // in more. Its children look after the core's halves. A leaf's core is wanted in full, or has no
 // allowed length below it. If nothing is wanted, the tree is one leaf that needs no entries.
-import ./policy { Entry, Policy, spent_on, stays_within }
+import ./policy {
+  Entry, Policy, covers, halves_are_separate, has_one_over, spending_grows, spending_splits,
+  spent_on, stays_within,
+}
 import ./prefixes { Family, Prefix }
 import ./spans { Address }
 import ./tiling { Tiling }
@@ -22,6 +25,7 @@ pub type Tree {
 }
   claim @fewest.value() == if @merged is none { @parts.fewest() } else { 1 }
   claim @most.value() == @parts.most() and @fewest.value() <= @most.value()
+  claim @parts.go_with(@merged)
 
 // How a tree can be covered without its merger.
 pub type Parts =
@@ -45,18 +49,25 @@ spec fn Parts.most(self) -> Int {
   }
 }
 
+// A merger has fewer entries than any other choice.
+spec fn Parts.go_with(self, merged: Entry?) -> Bool {
+  match self {
+    :nothing_wanted => merged is none
+    :indivisible => merged is not none
+    :tiles(_) | :halves(_) => @fewest() > 1
+  }
+}
+
 // The tree is right about this policy, within its own region.
 pub spec fn Tree.fits(self, policy: Policy) -> Bool {
-  if @parts is :nothing_wanted { return @merged is none and not policy.wants_some(@region) }
+  if @parts is :nothing_wanted { return not policy.wants_some(@region) }
 
   is_core(policy, @region, @core) and is_merger(policy, @region, @core, @merged) and match @parts {
     :halves(both) => both.left.fits(policy)
       and both.right.fits(policy)
       and @core.has_halves(both.left.region, both.right.region)
-      and both.left.fewest.value() > 0
-      and both.right.fewest.value() > 0
-    :tiles(tiling) =>
-      tiling.prefix == @core and tiling.host_bits < @core.host_bits and tiling.fits(policy)
+
+    :tiles(tiling) => tiling.prefix == @core and tiling.fits(policy)
     else =>
       @merged is some(entry) and (entry.extra.value() == 0 or has_nothing_below(policy, @core))
   }
@@ -108,6 +119,7 @@ fn grow(policy: Policy, region: Prefix) -> Tree {
   is_exact = merged is some(entry) and entry.extra == wide.zero
   if not is_exact and policy.lengths.widest_below(core.family, core.host_bits) is some(host_bits) {
     if tightest.extra == wide.zero {
+      proof policy.wanted.has_all_if_none_is_missing(core.span())
       return node(region, core, merged, :tiles(Frozen.of(Tiling { prefix: core, host_bits })))
     }
 
@@ -127,6 +139,7 @@ fn merger(policy: Policy, region: Prefix, tightest: Entry) -> Entry? {
   claim is_merger(policy, region, tightest.prefix, result)
 
   core = tightest.prefix
+  proof lengths_lie_between(core, region)
   host_bits = try policy.lengths.narrowest_from(core.family, core.host_bits)
   if host_bits > region.host_bits { return none }
 
@@ -136,10 +149,13 @@ fn merger(policy: Policy, region: Prefix, tightest: Entry) -> Entry? {
     entry = Entry { prefix, extra: policy.wanted.count_missing(prefix.span()) }
   }
 
+  proof narrowest_is_inside_the_rest(core, entry.prefix)
   if policy.forbidden.overlaps(entry.prefix.span()) { none } else { entry }
 }
 
 inline fn node(region: Prefix, core: Prefix, merged: Entry?, take parts: Parts) -> Tree {
+  proved require parts.go_with(merged)
+
   (fewest, most) = match parts {
     :nothing_wanted => (wide.zero, wide.zero)
     :indivisible => (wide.one, wide.one)
