@@ -72,11 +72,26 @@ def check_listed(line, listed, wanted):
     assert count == extra_in(line), line
 
 
-def check(limit, wanted, forbidden, shows_extra=False):
-    """Checks the list for this limit, and returns its extra addresses and its saving."""
-    result = run(limit, "--show-extra") if shows_extra else run(limit)
+def check_family(version, lengths, limit, line, rows):
+    """Checks a family's entries against its options, and against its line in the summary."""
+    own = [(entry, text) for entry, text in rows if entry.version == version]
+    assert len(own) <= limit and all(entry.prefixlen in lengths for entry, _ in own)
+    assert line.startswith(f"# IPv{version}: {len(own):,} entr") and f"(limit {limit:,})" in line, line
+    assert extra_in(line) == sum(extra_in(text) for _, text in own), line
+
+
+def check(limit, wanted, forbidden, shows_extra=False, families=()):
+    """Checks the list for this limit, and returns its extra addresses and its saving.
+
+    `families` is empty, or has the version, the allowed lengths and the limit of each family.
+    """
+    options = ["--show-extra"] if shows_extra else []
+    for version, lengths, own_limit in families:
+        options += [f"--v{version}-lengths={','.join(map(str, lengths))}", f"--v{version}-limit={own_limit}"]
+    result = run(limit, *options)
     assert result.returncode == 0, result.stderr
     *lines, total, saving = result.stdout.splitlines()
+    lines, family_lines = (lines[:-2], lines[-2:]) if families else (lines, [])
     if shows_extra:
         blocks = [block.splitlines() for block in re.split(r"\n(?!#)", "\n".join(lines))]
         for line, *listed in blocks:
@@ -91,6 +106,8 @@ def check(limit, wanted, forbidden, shows_extra=False):
         assert forbidden.inside(entry) == 0, line
         assert extra_in(line) == entry.num_addresses - wanted.inside(entry), line
     assert extra_in(total) == sum(map(extra_in, lines))
+    for family, line in zip(families, family_lines):
+        check_family(*family, line, zip(entries, lines))
     return extra_in(total), extra_in(saving)
 
 
@@ -118,6 +135,9 @@ def main():
     extra, saving = check(10_000, wanted, forbidden)
     assert check(10_001, wanted, forbidden, shows_extra=True)[0] == extra - saving
     assert check(100_000, wanted, forbidden) == (0, 0)
+
+    v4_lengths, v6_lengths = [*range(0, 21, 2), 24, 32], [*range(0, 65, 4), 128]
+    check(10_000, wanted, forbidden, families=[(4, v4_lengths, 8_000), (6, v6_lengths, 3_000)])
 
 
 main()

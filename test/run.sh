@@ -57,5 +57,9 @@ echo 10.0.0.1/24 > stray
 expect_exit 2 "$PROGRAM" stray --limit 1
 expect_text err 'stray:1: 10.0.0.1/24 has stray host bits'
 
+# Each of these 3,000 prefixes is either widened a long way, or cut into as many as 256 entries.
+awk 'BEGIN { for (i = 0; i < 3000; i++) print i % 199 "." i % 251 "." i % 241 ".0/" 24 + i % 8 }' > many
+expect_exit 0 timeout 30 "$PROGRAM" many --limit 1000 --v4-lengths 0,8,16,32
+
 expect_exit 0 "$PROGRAM" --help
 expect_text out usage
