@@ -28,43 +28,84 @@ An empty file or pipe is refused, whether it's wanted or forbidden, since that's
 | Exit code | Meaning |
 |-|-|
 | 0 | The list was printed. |
-| 1 | The limit is too small, or an address is both wanted and forbidden. |
+| 1 | A limit is too small, an address is both wanted and forbidden, or every allowed entry for a wanted address holds a forbidden one. |
 | 2 | An option, a file or a line is wrong, a file is empty, or the folder beside the command is missing. |
 | 3 | The output couldn't be written in full. |
 | 101 | The command crashed, or its Python process was killed. |
+| 102 | Memory ran out. |
 
-With a limit of 10,000, it takes about 5 seconds for 100,000 addresses or prefixes, and 40 seconds and 800 MB for a million. A `FIRST-LAST` range costs as much as the prefixes that make it up, which can be dozens in IPv4 and hundreds in IPv6. So 100,000 ranges like `10.0.0.1-10.0.0.254` take 45 seconds and 1.1 GB, and 10,000 that each span nearly a /64 take 40 seconds and 1.8 GB.
+## Fitting a vendor's rules
+These options work in any combination. `--limit` is still required, and caps the whole list.
+
+| Option | Meaning |
+|-|-|
+| `--v4-lengths LIST`, `--v6-lengths LIST` | The prefix lengths that the family's entries may have, such as `8,16-32`, or `0-24` for nothing narrower than /24. The files may still have any ranges. They're split or widened as needed, and widening counts as extra. |
+| `--v4-limit N`, `--v6-limit N` | The most entries that the family may have. What it doesn't use of `--limit` is open to the other. Either option adds a line for each family to the report. |
+
+"One more entry" raises `--limit` by one, along with any limit of whichever family then saves more.
+
+**A mixed list can open all of IPv4.** Every address counts the same, and one IPv6 gap is usually larger than the whole of IPv4, so the entries go to IPv6 first. To prevent that, cap IPv6, which leaves the rest to IPv4:
+
+    $ printf '10.0.0.0/24\n192.0.2.0/24\n2001:db8::/64\n2001:db8:0:2::/64\n' > mixed.txt
+
+    $ out/allowlist mixed.txt --limit 3 | head -1
+    0.0.0.0/0           # 4,294,966,784 extra addresses
+
+    $ out/allowlist mixed.txt --limit 3 --v6-limit 1
+    10.0.0.0/24         # 0 extra addresses
+    192.0.2.0/24        # 0 extra addresses
+    2001:db8::/62       # 36,893,488,147,419,103,232 extra addresses
+    # IPv4: 2 entries, 0 extra addresses.
+    # IPv6: 1 entry (limit 1), 36,893,488,147,419,103,232 extra addresses.
+    # 3 entries (limit 3), 36,893,488,147,419,103,232 extra addresses in all.
+    # One more entry would save 36,893,488,147,419,103,232 extra addresses.
+
+Or rule out wide IPv4 entries, as with `--v4-lengths 8-32`. `--v4-limit` doesn't help here, since it reserves nothing for IPv4.
+
+## Time and memory
+With a limit of 10,000, it takes about 5 seconds for 100,000 addresses or prefixes, and about a minute and 1 GB for a million. A `FIRST-LAST` range takes as much memory as the prefixes that make it up, which can be dozens in IPv4 and hundreds in IPv6. So 100,000 ranges like `10.0.0.1-10.0.0.254` take 15 seconds and 900 MB, and 10,000 that each span nearly a /64 take 3 seconds and 700 MB.
+
+The family limits cost next to nothing, and so do lengths that seldom split a range, such as `8,16-32`. Lengths with wide gaps, such as `8,16,24,32`, cost more as the limit grows, since there are more ways to spend it:
+
+| Prefixes | Limit | Any length | Lengths with wide gaps |
+|-|-|-|-|
+| 3,000 | 1,000 | 0.2 seconds | 0.2 seconds |
+| 100,000 | 10,000 | 8 seconds, 110 MB | 17 seconds, 180 MB |
+| 100,000 | 100,000 | 3 seconds, 70 MB | 3 minutes, 270 MB |
+
+With such lengths, **the list can be far longer than the files,** up to the limit. If the limit allows, `--v4-lengths 32` turns one /10 into four million entries, which takes 3 seconds and 600 MB. A refusal only counts the entries, so it's quick however many are needed.
 
 ## What's proved
-The proofs run from the files' bytes to the printed text, except for what Python makes of each line. They hold for any number of files, any ranges and any limit.
+The proofs run from the files' bytes to the printed text, except for what Python makes of each line. They hold for any number of files, any ranges, any lengths and any limits.
 
 **Reading** (src/main.stet, src/ranges.stet and src/policy.stet)
 - Every file that's named is read, and Python is given every line that isn't blank or just a comment.
 - The wanted addresses are just those that Python read in the wanted files, and likewise the forbidden ones.
 - If a file can't be read, or is empty, or Python refuses one of its lines, no list is printed.
-- Otherwise the files are refused if, and only if, some address is both wanted and forbidden.
+- Otherwise the files are refused if some address is both wanted and forbidden. The only other reason to refuse them is that every allowed entry for some wanted address holds a forbidden one.
 - A file of only comments and blank lines is accepted if it has at least one comment, and it adds no address.
 
 **Choosing** (`squeeze` in src/allowlist.stet)
-- Every wanted address is covered and no forbidden one is, by no more entries than the limit.
-- Each entry is a prefix with no stray host bits, and no two overlap.
+- Every wanted address is covered and no forbidden one is, and the list is within every limit.
+- Each entry is a prefix with an allowed length and no stray host bits, and no two overlap.
 - The count of extra addresses is exact, for each entry and in total.
-- No list of prefixes within the limit lets in fewer.
-- Raising the limit by one saves just the number that's given, and no more.
-- A limit is refused only if no list meets it, and the limit that's then given is the smallest that works.
+- No list on those terms lets in fewer, and no shorter one lets in as few.
+- One more entry saves just the number that's given in one of the families, and no more in either.
+- The limits are refused only if no list meets them. Each number that's then given is the smallest that works for its limit, and there's a list once each is raised to its number.
 
 **Printing** (src/report.stet, src/prefixes.stet and src/main.stet)
-- Apart from the help, all that goes to standard output is the report of that list, with its counts and its saving.
+- Apart from the help, all that goes to standard output is the report of that list, with its counts and its saving. If a family limit is given, each family's line has the number of its entries and the sum of their counts.
 - Outside its comments, the report has the entries and nothing else. Stet's own CIDR parser reads each one back as the same addresses.
 - `--show-extra` lists just the addresses under each entry that aren't wanted, once each, and they add up to the entry's count.
 - Once the command line is accepted, the exit code is 0 if, and only if, the whole report was written.
 
 ## What's only tested
 - What Python makes of a line, which includes refusing stray host bits. The tests compare it with a separate parser, on a stray bit in each position for each length, netmask and host mask, and on thousands of typos.
-- Reading the command line, so which files count as wanted or forbidden, that a name straight after `--forbid FILE` is refused, and what the limit is.
-- The messages on standard error, including the files and lines that they name, which of several faults is reported, and which of the exit codes 1, 2 and 3 a failure gets.
+- Reading the command line, so which files count as wanted or forbidden, that a name straight after `--forbid FILE` is refused, and what the limits and the allowed lengths are.
+- The messages on standard error, including the files and lines that they name, their order, which of several faults is reported, and which of the exit codes 1, 2 and 3 a failure gets.
+- That a wanted address with no usable entry is always noticed, and that the lowest is named. It's proved that no list is printed if there is one.
 - That a run finishes without a panic. The proofs are about the runs that do.
 
-Python runs in a sandbox, and the shape of its answers is checked on every call: there's one for each line, and a range's ends are in order and of one family.
+Python runs in a sandbox, and the shape of its answers is checked on every call: there's one for each line, and a range's ends are in order and of one family. The search also checks on every call that it can trace its best count back to a list, and would panic if it couldn't.
 
-The tests also compare the answers with a search of every possible list over 16 addresses, and the whole report with a count of each address in eight generated files. A script recounts the built command's output in Python, for 100,000 ranges in 300 files.
+The tests also compare the answers with a search of every possible list over 16 addresses, and over 8 of each family with drawn lengths and limits. They compare the whole report with a count of each address in eight generated files. A script recounts the built command's output in Python, for 100,000 ranges in 300 files, with and without those options.
