@@ -1,13 +1,9 @@
 // Squeezes what's wanted into a limited number of entries.
 import ./limits { Limits, count_in }
-import ./policy {
-  Candidate, Entry, Policy, are_in_order, covers, covers_joined, spent_on, stays_within,
-  total_extra,
-}
+import ./policy { Candidate, Entry, Policy, are_in_order, spent_on, stays_within, total_extra }
 import ./prefixes { Family, Prefix }
 import ./scores { Score, Split, are_steps }
 import ./search { Table }
-import ./spans { Address }
 import ./tree { Tree }
 import ./wide { Wide }
 

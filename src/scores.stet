@@ -136,7 +136,6 @@ pub fn sums(left: [Score], right: [Score], low: Int, high: Int) -> List<Score> {
 
   // It takes the sizes a batch at a time, and jumps over those that no pair adds up to.
   while next_size(left, right, done) is some(from) and from <= high {
-    invariant done >= low and steps.size > 0 and are_steps(steps)
     invariant every step in steps { step.size <= done and is_a_sum(step, left, right) }
     invariant matches_sums(steps, left, right, low, done)
 
@@ -170,12 +169,6 @@ fn sums_below(ceiling: Wide, left: [Score], right: [Score], from: Int, to: Int) 
       from <= step.size < from + at
         and lowest.value() <= step.extra.value() < ceiling.value()
         and step.extra == least[step.size - from]
-    }
-
-    invariant every done in 0..at {
-      if least[done].value() < ceiling.value() {
-        is_matched(steps, from + done, least[done].value(), from + done)
-      }
     }
 
     if extra < lowest {

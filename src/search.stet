@@ -110,11 +110,6 @@ pub fn choose(tree: Tree, table: Table, score: Score) -> List<Entry> {
       split = scores.split_of(score, left.steps, right.steps)
       lower = choose(both.left, left, split.left)
       upper = choose(both.right, right, split.right)
-      prove every policy: Policy {
-        if tree.fits(policy) { policy.is_cover(lower + upper, tree.region) }
-      } by {
-        policy.covers_join(tree.region, both.left.region, lower, both.right.region, upper)
-      }
 
       lower + upper
     }

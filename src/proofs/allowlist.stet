@@ -5,11 +5,6 @@ part of allowlist
 proof fn families_are_separate(list: [Entry], family: Family) {
   claim stays_within(list, Prefix.whole(family))
   claim spent_on(list, Prefix.whole(family)) == count_in(list, family)
-
-  prove every entry in list {
-    entry.prefix.is_inside(Prefix.whole(family)) == (entry.prefix.family == family)
-      and entry.prefix.meets(Prefix.whole(family)) == (entry.prefix.family == family)
-  }
 }
 
 proof fn families_add_up(list: [Entry]) {
@@ -20,9 +15,6 @@ proof fn counts_join(v4: [Entry], v6: [Entry]) {
   require every entry in v4 { entry.prefix.family == :v4 }
   require every entry in v6 { entry.prefix.family == :v6 }
   claim count_in(v4 + v6, :v4) == v4.size and count_in(v4 + v6, :v6) == v6.size
-
-  prove count_in(v4, :v4) == v4.size and count_in(v4, :v6) == 0
-  prove count_in(v6, :v6) == v6.size and count_in(v6, :v4) == 0
 }
 
 // The list keeps the policy, with just these counts.
@@ -40,11 +32,6 @@ proof fn families_join(policy: Policy, v4: [Entry], v6: [Entry]) {
   claim has_counts(v4 + v6, policy, total_extra(v4) + total_extra(v6), v4.size, v6.size)
 
   counts_join(v4, v6)
-  prove every address: Address {
-    if policy.wanted.has(address.number) { covers(v4 + v6, address.number) }
-  } by {
-    covers_joined(v4, v6, address.number)
-  }
 
   policy.allowed_cover_is_kept(v4 + v6)
   policy.extras_add_up(v4 + v6, 1 << 129)
@@ -75,7 +62,6 @@ proof fn joined_list_exists(
     }
   } by {
     families_join(policy, a.entries, b.entries)
-    prove policy.is_kept_by(Candidate { entries: a.entries + b.entries }.entries)
   }
 }
 
@@ -140,7 +126,6 @@ proof fn shortfalls_are_exact(
   } by {
     family_needs_fewest(policy, other.entries, v4, :v4)
     family_needs_fewest(policy, other.entries, v6, :v6)
-    families_add_up(other.entries)
   }
 
   claim any other: Candidate {
@@ -151,7 +136,7 @@ proof fn shortfalls_are_exact(
   }
 
   v4.fewest_is_enough(policy)
-  v6.fewest_is_enough(policy)
+  v6.fewest_is_enough(policy)  // The list joins a cover of each family.
   joined_list_exists(
     policy,
     v4.coarsest_extra(),
@@ -253,7 +238,7 @@ proof fn Solved.share_is_best(self, split: Split, raised: Family?) {
   claim @limits.can_reach(@policy, split.total.extra.value(), raised)
 
   @v4_table.can_be_had(@v4, @policy, split.left)
-  @v6_table.can_be_had(@v6, @policy, split.right)
+  @v6_table.can_be_had(@v6, @policy, split.right)  // The list joins a cover of each family.
   joined_list_exists(
     @policy,
     split.left.extra.value(),

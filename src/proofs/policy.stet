@@ -1,10 +1,6 @@
 // Lemmas about what a list of entries covers.
 part of policy
 
-pub proof fn covers_joined(a: [Entry], b: [Entry], address: Int) {
-  claim covers(a + b, address) == (covers(a, address) or covers(b, address))
-}
-
 pub proof fn Policy.allowed_cover_is_kept(self, entries: [Entry]) {
   require every entry in entries { @allows(entry) }
   require every address: Address {
@@ -91,8 +87,6 @@ pub proof fn Policy.has_an_entry_on(self, list: [Entry], prefix: Prefix) {
     if @wanted.has(address) {
       any entry in list { entry.prefix.meets(prefix) }
     }
-  } by {
-    prove covers(list, Address { number: address }.number)
   }
 }
 
@@ -107,7 +101,7 @@ pub proof fn halves_are_separate(list: [Entry], whole: Prefix, lower: Prefix, up
   } by {
     prefixes.are_nested_or_apart(entry.prefix, whole)
     prefixes.are_nested_or_apart(entry.prefix, lower)
-    prefixes.are_nested_or_apart(entry.prefix, upper)
+    prefixes.are_nested_or_apart(entry.prefix, upper)  // The same goes for the other half.
   }
 }
 
@@ -115,7 +109,6 @@ pub proof fn Policy.part_has_no_more(self, list: [Entry], from: Int, to: Int, pa
   require from <= part.start.value() and part.end() <= to
   claim @extra_in(list, part) <= @extra_between(list, from, to)
 
-  @extra_splits(list, from, part.start.value(), to)
   @extra_splits(list, part.start.value(), part.end(), to)
 }
 
@@ -130,7 +123,7 @@ pub proof fn Policy.sides_have_no_more(
   require from <= left.start.value() and left.end() <= right.start.value() and right.end() <= to
   claim @extra_in(list, left) + @extra_in(list, right) <= @extra_between(list, from, to)
 
-  @extra_splits(list, from, left.end(), to)
+  @extra_splits(list, from, left.end(), to)  // There's one side in each part.
   @part_has_no_more(list, from, left.end(), left)
   @part_has_no_more(list, left.end(), to, right)
 }
@@ -154,13 +147,6 @@ pub proof fn Policy.covers_join(
 ) {
   require @divides(region, left, right) and @is_cover(a, left) and @is_cover(b, right)
   claim @is_cover(a + b, region)
-
-  prove are_in_order(a + b)
-  prove every address: Address {
-    if region.has(address.number) and @wanted.has(address.number) { covers(a + b, address.number) }
-  } by {
-    covers_joined(a, b, address.number)
-  }
 }
 
 // Some cover of the region has just these counts. It may be far too long for the program to list.
@@ -170,13 +156,6 @@ pub spec fn Policy.has_cover(self, region: Prefix, extra: Int, size: Int) -> Boo
       and total_extra(cover.entries) == extra
       and cover.entries.size == size
   }
-}
-
-pub proof fn Policy.cover_exists(self, region: Prefix, entries: [Entry]) {
-  require @is_cover(entries, region)
-  claim @has_cover(region, total_extra(entries), entries.size)
-
-  prove @is_cover(Candidate { entries }.entries, region)
 }
 
 pub proof fn Policy.covers_add_up(
@@ -205,7 +184,6 @@ pub proof fn Policy.covers_add_up(
     }
   } by {
     @covers_join(region, left, a.entries, right, b.entries)
-    @cover_exists(region, a.entries + b.entries)
   }
 }
 
@@ -223,7 +201,6 @@ proof fn narrowest_is_inseparable(
   prove every prefix: Prefix {
     if prefix.has(address) and allowed.has(prefix.family, prefix.host_bits) { prefix.has(neighbor) }
   } by {
-    prove prefix.family == narrowest.family
     prefixes.smaller_is_inside_or_apart(narrowest, prefix)
   }
 }

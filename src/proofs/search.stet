@@ -65,7 +65,7 @@ proof fn Table.matches_both_sides(
       ) is some(b) {
     // A step that's longer than the list's side leaves room for the most that its sibling can use.
     prove a.size <= both.left.most.value() and b.size <= both.right.most.value()
-    prove a.size + b.size <= max(left_size + right_size, @low)
+    prove a.size + b.size <= max(left_size + right_size, @low)  // So the pair is within budget.
     prove is_matched(
       @steps,
       max(a.size + b.size, @low),

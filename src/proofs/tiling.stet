@@ -22,8 +22,6 @@ pub proof fn Tiling.covers_its_prefix(self, policy: Policy) {
     left.covers_its_prefix(policy)
     right.covers_its_prefix(policy)
     policy.covers_join(@prefix, lower, left.listing(), upper, right.listing())
-  } else {
-    prove policy.allows(Entry { prefix: @prefix, extra: wide.zero })
   }
 }
 
@@ -45,8 +43,6 @@ proof fn Tiling.is_needed_by_narrow_entries(self, policy: Policy, list: [Entry])
     Tiling { ..self, prefix: upper }.is_needed_by_narrow_entries(policy, list)
     spending_splits(list, @prefix, lower, upper)
   } else {
-    prove policy.wanted.has(@prefix.start.value())
-    policy.has_an_entry_on(list, @prefix)
     if list.first_where(entry => entry.prefix.meets(@prefix)) is some(entry) {
       prefixes.smaller_is_inside_or_apart(entry.prefix, @prefix)
     }
@@ -61,7 +57,6 @@ pub proof fn Tiling.is_needed(self, policy: Policy, list: [Entry]) {
     if entry.prefix.meets(@prefix) { entry.prefix.host_bits <= @host_bits }
   } by {
     prefixes.are_nested_or_apart(entry.prefix, @prefix)
-    prefixes.inner_is_no_wider(entry.prefix, @prefix)
   }
 
   @is_needed_by_narrow_entries(policy, list)

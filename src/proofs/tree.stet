@@ -1,4 +1,4 @@
-// Why a tree's `fewest` is the smallest limit that works.
+// Why a tree has every choice that's worth making, and `fewest` is the smallest limit that works.
 part of tree
 
 proof fn lengths_lie_between(core: Prefix, region: Prefix) {
@@ -8,12 +8,7 @@ proof fn lengths_lie_between(core: Prefix, region: Prefix) {
     if core.is_inside(prefix) and prefix.is_inside(region) {
       prefix.family == core.family and core.host_bits <= prefix.host_bits <= region.host_bits
     }
-  } by {
-    prefixes.inner_is_no_wider(core, prefix)
-    prefixes.inner_is_no_wider(prefix, region)
   }
-
-  prefixes.inner_is_no_wider(core, region)
 }
 
 proof fn narrowest_is_inside_the_rest(core: Prefix, narrowest: Prefix) {
@@ -47,11 +42,8 @@ proof fn one_over_is_no_better(
   claim merged is some(entry) and entry.extra.value() <= policy.extra_in(list, region)
 
   if list.first_where(entry => core.is_inside(entry.prefix)) is some(over) {
-    prove policy.allows_length(over.prefix) and over.prefix.is_inside(region)
     prove every address in over.prefix.start.value()..over.prefix.end() {
       covers(list, address) and not policy.forbidden.has(address)
-    } by {
-      prove covers(list, Address { number: address }.number)
     }
 
     if merged is some(entry) {
@@ -89,8 +81,6 @@ pub proof fn Tree.is_merged_or_split(self, policy: Policy, list: [Entry]) {
   } else if list.first_where(entry => entry.prefix.meets(@core)) is some(entry) {
     prefixes.are_nested_or_apart(entry.prefix, @core)
     prefixes.inner_is_no_wider(entry.prefix, @core)
-    prove entry.prefix.host_bits < @core.host_bits
-    prove not has_nothing_below(policy, @core)
   }
 }
 
@@ -127,9 +117,6 @@ pub proof fn Tree.choices_exist(self, policy: Policy) {
   claim if @parts is :nothing_wanted | :tiles(_) { policy.has_cover(@region, 0, @most.value()) }
 
   @choices_cover(policy)
-  if @merged is some(entry) { policy.cover_exists(@region, [entry]) }
-  if @parts is :nothing_wanted { policy.cover_exists(@region, []) }
-  if @parts is :tiles(tiling) { policy.cover_exists(@region, tiling.listing()) }
 }
 
 // What's let in by merging wherever that's allowed.
