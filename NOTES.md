@@ -1,19 +1,20 @@
 # Notes
 
 ## Open questions
-None.
+- Should `--keep` ever override `--forbid` or the allowed lengths? The ticket doesn't say, so rules 2 and 3 stand: a kept prefix that holds a forbidden address, or whose length isn't allowed, is refused with exit code 1.
 
 ## Rules that must always hold
 1. Every address that I want is covered.
 2. No address that I forbid is ever covered.
 3. Every entry has an allowed length, and the list is within every limit that I gave.
 4. The count of extra addresses is exact, for each entry and in total, and `--show-extra` lists just the addresses that were counted.
-5. No list on those terms lets in fewer extra addresses, or as few with fewer entries, and one more entry saves just what I'm told.
+5. No list on those terms, and those of rule 11, lets in fewer extra addresses, or as few with fewer entries, and one more entry saves just what I'm told.
 6. Once my command line and files are accepted, I'm refused only if no list would do, and each limit that I'm then given is the smallest that works.
 7. A line that isn't a range, such as a prefix with stray host bits, is refused. It's never skipped or rounded.
 8. I never get a list if any file that I named is empty.
 9. A file that has only comments and blank lines, with at least one comment, is accepted and changes nothing in the list.
 10. A file that I name straight after `--forbid FILE` is never taken as wanted.
+11. Every list that's printed has each of my kept entries exactly once, and no other entry overlaps one.
 
 ## Other rules
 - An IPv6 address counts for as much as an IPv4 one, and both families share `--limit`. A family's own limit caps its entries, and reserves none for it.
@@ -24,12 +25,15 @@ None.
 - The list may be shorter than the limit. "One more entry" raises `--limit` by one, along with any limit of whichever family then saves more. It may save nothing even though two more would.
 - A prefix may have a netmask or a host mask in place of its length, as ipaddress allows. `/0.0.0.0` and `/255.255.255.255` could be either, and are read as netmasks.
 - An IPv6 address with a zone, such as `fe80::1%eth0`, is refused, since an entry can't keep the zone.
+- `--keep` takes just the address or the prefix, with no comment or spaces around it. A dashed range is refused even if it spans exactly one prefix.
+- The `--keep` options are checked before any file is read. The first bad one is reported, or else the lowest two that overlap.
 - The first file that's unreadable, bad or empty stops the run, wanted files before forbidden ones, and ahead of any refusal with exit code 1. All of its bad lines are reported. Of several conflicts, only the one at the lowest address is.
 - After a conflict comes a wanted address whose every allowed entry holds a forbidden one. The message is about the lowest such address, and the lowest forbidden one in its narrowest allowed entry, and names the first line that has each.
+- Next comes the lowest kept prefix whose length isn't allowed or that holds a forbidden address. If both are wrong, the message is about its length. Otherwise it names the first line that has its lowest forbidden address.
 - Last, each limit that's too small gets a line: IPv4's, IPv6's, then `--limit`. Raising each to its number gives a list.
 - If a limit or a list of lengths is given twice, the last one counts, and the earlier one isn't checked.
 - A length is plain digits. It may have leading zeros, but no sign or spaces.
-- If the wanted files have only comments, the list is empty and the exit code is 0, even with a limit of 0.
+- If the wanted files have only comments and nothing is kept, the list is empty and the exit code is 0, even with a limit of 0.
 - A line ends at LF, CR LF or a lone CR, so a comment runs on past a form feed or a Unicode line separator. One byte-order mark at the start of a file is ignored, and a comment needn't be UTF-8.
 - A blank line may have spaces, tabs and form feeds. One with any other space, such as a no-break space, is a bad line.
 - A refusal goes to standard error, and prints nothing on standard output.
