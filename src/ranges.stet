@@ -1,7 +1,7 @@
-// Reads a file of ranges, which has one on each line.
+// Reads a file of ranges, which has one on each line, and prefixes that are given by themselves.
 import addr
 import ./notation { Bounds, Notation, Reading }
-import ./prefixes
+import ./prefixes { Prefix }
 import ./spans { Span }
 import ./wide { Wide }
 
@@ -158,6 +158,48 @@ pub fn parse(file: Str, contents: [u8]) -> List<Range> {
 
   if not bad_lines.is_empty() { fail BadLines { lines: bad_lines } }
   ranges
+}
+
+pub data BadPrefix { text: Text, reason: Text }
+
+fn prefix_of(text: Str, reading: Reading) -> Prefix {
+  claim if succeeds { is_read_as(reading, result.span()) and not text.has('-') }
+
+  match reading {
+    :refused(reason) => fail BadPrefix { text, reason }
+    :range(bounds) => {
+      span = span_of(bounds)
+      prefix = Prefix.whole(if bounds.first.size == 4 { :v4 } else { :v6 }).narrowed_to(span)
+      if text.has('-') or prefix.span() != span {
+        fail BadPrefix { text, reason: "is a range, not an address or a prefix" }
+      }
+
+      prefix
+    }
+  }
+}
+
+// Each prefix is what Python read in its text, and none was written as a dashed range.
+pub spec fn are_prefixes_of(found: [Prefix], texts: [Text]) -> Bool {
+  found.size == texts.size and every at, prefix in found {
+    not texts[at].has('-')
+      and any Notation.read_all(asked) returned readings {
+        asked == texts and readings.size == texts.size and is_read_as(readings[at], prefix.span())
+      }
+  }
+}
+
+// Returns a prefix for every text, or fails with the first that isn't an address or a prefix.
+pub fn parse_prefixes(texts: [Text]) -> List<Prefix> {
+  claim if succeeds { are_prefixes_of(result, texts) }
+
+  if texts.is_empty() { return [] }  // There's no need to wait for Python.
+
+  readings = Notation.read_all(texts)
+  var found = List<Prefix>()
+  for at, text in texts { found.push(prefix_of(text, readings[at])) }
+
+  found
 }
 
 pub spec fn first_and_last(span: Span) -> [u8] {
