@@ -1,5 +1,7 @@
+import ./kept { Kept }
 import ./lengths { LengthList, Lengths }
 import ./policy { Policy }
+import ./prefixes { Prefix }
 import ./ranges
 import ./spans { Span }
 
@@ -7,6 +9,12 @@ import ./spans { Span }
 pub fn spans_of(text: Str) -> List<Span> {
   ranges.parse("test", text.replace(" ", "\n")).map(range => range.span)
 }
+
+pub fn prefixes_of(text: Str) -> List<Prefix> {
+  ranges.parse_prefixes(text.words().map(word => "{word}"))
+}
+
+pub fn kept_of(text: Str) -> Kept { Kept.of(prefixes_of(text)) }
 
 // Gives both families the same list.
 pub fn lengths_of(text: Str) -> Lengths {
