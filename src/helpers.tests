@@ -22,6 +22,11 @@ pub fn lengths_of(text: Str) -> Lengths {
   Lengths { v4: list, v6: list }
 }
 
-pub fn policy_of(wanted: Str, forbidden: Str = "", allowed: Str = "0-128") -> Policy {
-  Policy.of(spans_of(wanted), spans_of(forbidden), lengths_of(allowed))
+pub fn policy_of(
+  wanted: Str,
+  forbidden: Str = "",
+  allowed: Str = "0-128",
+  keep: Str = "",
+) -> Policy {
+  Policy.of(spans_of(wanted), spans_of(forbidden), lengths_of(allowed), kept_of(keep))
 }

@@ -42,7 +42,7 @@ pub spec fn Lengths.has(self, family: Family, host_bits: Int) -> Bool {
   }
 }
 
-fn Lengths.allows(self, family: Family, host_bits: Bits) -> Bool {
+pub fn Lengths.allows(self, family: Family, host_bits: Bits) -> Bool {
   claim result == @has(family, host_bits)
 
   runs = if family == :v4 { @v4.runs[..] } else { @v6.runs[..] }

@@ -7,7 +7,7 @@ import system
 import ./allowlist { LimitsTooSmall, Shortfall }
 import ./lengths { LengthList, Lengths, V4LengthList, any_length }
 import ./limits { Limits }
-import ./policy { Blocked, Conflict, Policy }
+import ./policy { Blocked, Conflict, Policy, Unkeepable }
 import ./ranges { BadLines, Line, Range }
 import ./report
 import ./spans { Address, AddressSet }
@@ -217,6 +217,10 @@ fn line_with(address: Wide, listed: [Range]) -> Line {
   range.line
 }
 
+fn forbidding(address: Wide, forbidden: [Range]) -> Text {
+  "{line_with(address, forbidden)}, which is forbidden"
+}
+
 fn read_policy(options: Options) -> Policy {
   claim if succeeds { is_read_from(result.wanted, options.wanted) }
   claim if succeeds { is_read_from(result.forbidden, options.forbid) }
@@ -240,11 +244,16 @@ fn read_policy(options: Options) -> Policy {
   }) catch e {
     reason: Text = match e {
       Conflict { address } =>
-        "{line_with(address, wanted)} is wanted and overlaps {line_with(address, forbidden)}"
-      Blocked(blocked) => "every allowed entry for part of {line_with(blocked.wanted, wanted)} overlaps {line_with(blocked.forbidden, forbidden)}"
+        "{line_with(address, wanted)} is wanted and overlaps {forbidding(address, forbidden)}"
+      Blocked(blocked) => "every allowed entry for part of {line_with(blocked.wanted, wanted)} overlaps {forbidding(blocked.forbidden, forbidden)}"
+      Unkeepable(unkeepable) => if unkeepable.forbidden is some(address) {
+        "--keep {unkeepable.prefix} overlaps {forbidding(address, forbidden)}"
+      } else {
+        "--keep {unkeepable.prefix} has a length that --{unkeepable.prefix.family.name}-lengths doesn't allow"
+      }
     }
 
-    fail failure(:impossible, "no limit works, since {reason}, which is forbidden")
+    fail failure(:impossible, "no limit works, since {reason}")
   }
 }
 

@@ -1,4 +1,5 @@
 // What the user asks for, and the terms in which the claims judge a list of entries.
+import ./kept { Kept, nothing_kept }
 import ./lengths { Lengths }
 import ./prefixes { Family, Prefix }
 import ./spans { Address, AddressSet, Span }
@@ -10,6 +11,7 @@ pub type Policy {
   pub readonly wanted: AddressSet,
   pub readonly forbidden: AddressSet,
   pub readonly lengths: Lengths,
+  pub readonly kept: Kept,
 }
   claim every address: Address {
     not (@wanted.has(address.number) and @forbidden.has(address.number))
@@ -96,7 +98,16 @@ pub data Conflict { address: Wide }
 // Every allowed entry that has the wanted address has the forbidden one, so no list would do.
 pub data Blocked { wanted: Wide, forbidden: Wide }
 
-pub fn Policy.of(wanted: [Span], forbidden: [Span], lengths: Lengths = Lengths {}) -> Policy {
+// No list may have this kept prefix. It holds the forbidden address, or if there's none, its length
+// isn't allowed.
+pub data Unkeepable { prefix: Prefix, forbidden: Wide? }
+
+pub fn Policy.of(
+  wanted: [Span],
+  forbidden: [Span],
+  lengths: Lengths = Lengths {},
+  kept: Kept = nothing_kept,
+) -> Policy {
   require wanted.all(span => Family.v4.span().contains(span) or Family.v6.span().contains(span))
   claim if succeeds {
     every address: Address {
@@ -131,10 +142,25 @@ pub fn Policy.of(wanted: [Span], forbidden: [Span], lengths: Lengths = Lengths {
     }
   }
 
-  policy = Policy { wanted: wanted_set, forbidden: forbidden_set, lengths }
+  policy = Policy { wanted: wanted_set, forbidden: forbidden_set, lengths, kept }
   if (policy.first_blocked(:v4) else policy.first_blocked(:v6)) is some(blocked) { fail blocked }
+  if policy.first_unkeepable() is some(unkeepable) { fail unkeepable }
 
   policy
+}
+
+fn Policy.first_unkeepable(self) -> Unkeepable? {
+  for prefix in @kept.prefixes {
+    if not @lengths.allows(prefix.family, prefix.host_bits) {
+      return Unkeepable { prefix, forbidden: none }
+    }
+
+    if @forbidden.overlaps(prefix.span()) {
+      return Unkeepable { prefix, forbidden: @forbidden.extent_in(prefix.span()).start }
+    }
+  }
+
+  none
 }
 
 // No prefix of an allowed length has `address` without `neighbor`.

@@ -1,4 +1,4 @@
-import ./helpers { policy_of, spans_of }
+import ./helpers { policy_of, prefixes_of, spans_of }
 
 test "an address that's both wanted and forbidden is a conflict" {
   address = spans_of("10.0.0.128")[0].start
@@ -21,6 +21,23 @@ test "the lowest blocked address is named, with the lowest forbidden one in its 
   ends = spans_of(named)
   _ = policy_of(wanted, forbidden, "8-24") catch Blocked(blocked) {
     expect blocked == Blocked { wanted: ends[0].start, forbidden: ends[1].start }
+    return
+  }
+
+  expect false
+}
+
+test "the lowest kept prefix that no list may have is named" {
+  (keep, named, lowest_forbidden) = each(
+    ("10.0.3.0/25 10.0.2.0/24 10.0.0.0/24", "10.0.2.0/24", "10.0.2.1"),
+    ("10.0.2.0/24 10.0.1.0/25", "10.0.1.0/25", ""),
+    ("10.0.2.0/25", "10.0.2.0/25", ""),
+    ("10.0.0.0/24 2001::/16", "2001::/16", "2001::"),
+  )
+  prefix = prefixes_of(named)[0]
+  forbidden = spans_of(lowest_forbidden).first()?.start
+  _ = policy_of("10.0.0.7", "10.0.2.9 10.0.2.1 ::/0", "8-24", keep) catch Unkeepable(found) {
+    expect found == Unkeepable { prefix, forbidden }
     return
   }
 

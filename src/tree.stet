@@ -4,12 +4,14 @@
 // there. Its merger is the narrowest allowed entry over the core, since a wider one could only let
 // in more. Its children look after the core's halves. A leaf's core is wanted in full, or has no
 // allowed length below it. If nothing is wanted, the tree is one leaf that needs no entries.
+//
+// A core also holds its region's kept prefixes. Each is a leaf, and no node above it has a merger.
 import ./policy {
   Entry, Policy, covers, halves_are_separate, has_one_over, spending_grows, spending_splits,
   spent_on, stays_within,
 }
 import ./prefixes { Family, Prefix }
-import ./spans { Address }
+import ./spans { Address, Span }
 import ./tiling { Tiling }
 import ./wide { Wide }
 
@@ -104,14 +106,19 @@ pub fn Tree.of(policy: Policy, family: Family) -> Tree {
   claim result.is_for(policy, family)
 
   whole = Prefix.whole(family)
-  if policy.wanted.overlaps(whole.span()) { return grow(policy, whole) }
+  if policy.wanted.overlaps(whole.span()) or not policy.kept.touching(whole).is_empty() {
+    return grow(policy, whole)
+  }
 
   node(whole, whole, none, :nothing_wanted)
 }
 
-// Returns the tree for the wanted addresses in `region`, which has to have some.
+// Returns the tree for the wanted and kept addresses in `region`, which has to have some.
 fn grow(policy: Policy, region: Prefix) -> Tree {
   claim result.fits(policy) and result.region == region and result.fewest.value() > 0
+
+  kept = policy.kept.touching(region)
+  if not kept.is_empty() { return grow_around(policy, region, kept) }
 
   core = region.narrowed_to(policy.wanted.extent_in(region.span()))
   tightest = Entry { prefix: core, extra: policy.wanted.count_missing(core.span()) }
@@ -129,6 +136,25 @@ fn grow(policy: Policy, region: Prefix) -> Tree {
   }
 
   node(region, core, merged else panic("a policy has no blocked address"), :indivisible)
+}
+
+// The same, for a region that has these kept prefixes.
+fn grow_around(policy: Policy, region: Prefix, kept: [Prefix]) -> Tree {
+  var extent = Span { start: kept[0].start, end: kept[kept.size - 1].span().end }
+  if policy.wanted.overlaps(region.span()) {
+    wanted = policy.wanted.extent_in(region.span())
+    extent = Span { start: min(extent.start, wanted.start), end: max(extent.end, wanted.end) }
+  }
+
+  core = region.narrowed_to(extent)
+  if core == kept[0] {
+    entry = Entry { prefix: core, extra: policy.wanted.count_missing(core.span()) }
+    return node(region, core, entry, :indivisible)
+  }
+
+  (lower, upper) = core.halves()
+  both = Halves { left: grow(policy, lower), right: grow(policy, upper) }
+  node(region, core, none, :halves(Frozen.of(both)))
 }
 
 // Widens an entry to an allowed length. Returns none if it would then be forbidden, or outgrow the

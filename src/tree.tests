@@ -50,3 +50,23 @@ test "a prefix is widened or cut up to an allowed length" {
     == "10.0.0.0/8+16645886(x(10.0.0.0/15 in 2) 10.4.0.0/22+766(10.4.0.0/24+0 10.4.2.0/24+254))"
   expect sizes(tree) == "1 to 4"
 }
+
+test "a kept prefix is a leaf, with no merger above it" {
+  (wanted, keep, expected) = each(
+    ("10.0.0.0/22", "10.0.3.0/24", "x(10.0.0.0/23+0 x(10.0.2.0/24+0 10.0.3.0/24+0))"),
+    ("10.0.0.1 10.0.0.9", "10.0.0.0/24", "10.0.0.0/24+254"),
+    (
+      "10.0.0.0 10.0.0.3",
+      "9.9.9.8/30",
+      "x(9.9.9.8/30+4 10.0.0.0/30+2(10.0.0.0/32+0 10.0.0.3/32+0))",
+    ),
+    ("", "10.0.0.0 10.0.0.1", "x(10.0.0.0/32+1 10.0.0.1/32+1)"),
+  )
+  expect outline(Tree.of(policy_of(wanted, keep: keep), :v4)) == expected
+}
+
+test "what's wanted around a kept prefix is cut up to an allowed length" {
+  tree = Tree.of(policy_of("10.0.0.0/22", "", "16,24", "10.0.3.0/24"), :v4)
+  expect outline(tree) == "x(x(10.0.0.0/23 in 2) x(10.0.2.0/24+0 10.0.3.0/24+0))"
+  expect sizes(tree) == "4 to 4"
+}
