@@ -1,28 +1,30 @@
-// allowlist WANTED... --limit N [--forbid FILE]...
+// allowlist WANTED... --limit N [--forbid FILE]... [--keep PREFIX]...
 //
 // Reads the files, and prints the allowlist or the reason why there isn't one.
 import cli
 import io
 import system
 import ./allowlist { LimitsTooSmall, Shortfall }
+import ./kept { Kept, Overlap }
 import ./lengths { LengthList, Lengths, V4LengthList, any_length }
 import ./limits { Limits }
 import ./policy { Blocked, Conflict, Policy, Unkeepable }
-import ./ranges { BadLines, Line, Range }
+import ./ranges { BadLines, BadPrefix, Line, Range }
 import ./report
 import ./spans { Address, AddressSet }
 import ./wide { Wide }
 
 // Covers the wanted ranges with a limited number of prefixes, and the fewest extra addresses.
 data Options {
-  wanted: Files,              // a file with an address, a prefix or FIRST-LAST on each line
-  limit: Size,                // the most entries that the list may have
-  forbid: List<cli.File>,     // a file of ranges that must stay out
-  show_extra: Bool,           // list the extra addresses under each entry, as well as counting them
-  v4_limit: Size?,            // the most IPv4 entries that the list may have
-  v6_limit: Size?,            // the most IPv6 entries that the list may have
+  wanted: Files,  // a file with an address, a prefix or FIRST-LAST on each line
+  limit: Size,  // the most entries that the list may have
+  forbid: List<cli.File>,  // a file of ranges that must stay out
+  keep: List<Text>,  // an address or a prefix to list just as it is, as an entry of its own
+  show_extra: Bool,  // list the extra addresses under each entry, as well as counting them
+  v4_limit: Size?,  // the most IPv4 entries that the list may have
+  v6_limit: Size?,  // the most IPv6 entries that the list may have
   v4_lengths: V4LengthList?,  // the lengths that IPv4 entries may have, such as 8,16-32
-  v6_lengths: LengthList?,    // the lengths that IPv6 entries may have, such as 32-64,128
+  v6_lengths: LengthList?,  // the lengths that IPv6 entries may have, such as 32-64,128
 }
 
 type Files = List<cli.File> where it.size > 0
@@ -31,6 +33,7 @@ Options is cli.Cli {
   wanted as "WANTED",
   limit as "-n --limit N",
   forbid as "-f --forbid FILE",
+  keep as "--keep PREFIX",
   v4_limit as "--v4-limit N",
   v6_limit as "--v6-limit N",
   v4_lengths as "--v4-lengths LIST",
@@ -113,6 +116,15 @@ fn read_options() -> Options {
   }
 
   options
+}
+
+fn read_kept(texts: [Text]) -> Kept {
+  Kept.of(ranges.parse_prefixes(texts)) catch e {
+    fail failure(:bad_input, match e {
+      BadPrefix { text, reason } => "--keep {text} {reason}"
+      Overlap { first, second } => "--keep {first} overlaps --keep {second}"
+    })
+  }
 }
 
 fn read_file(file: cli.File) -> List<Range> {
@@ -236,12 +248,20 @@ fn read_policy(options: Options) -> Policy {
     }
   }
 
+  kept = read_kept(options.keep)
   wanted = read_ranges(options.wanted)
   forbidden = read_ranges(options.forbid)
-  Policy.of(wanted.map(range => range.span), forbidden.map(range => range.span), Lengths {
+  allowed = Lengths {
     v4: options.v4_lengths else any_length,
     v6: options.v6_lengths else any_length,
-  }) catch e {
+  }
+
+  Policy.of(
+    wanted.map(range => range.span),
+    forbidden.map(range => range.span),
+    allowed,
+    kept,
+  ) catch e {
     reason: Text = match e {
       Conflict { address } =>
         "{line_with(address, wanted)} is wanted and overlaps {forbidding(address, forbidden)}"
