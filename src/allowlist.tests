@@ -1,4 +1,5 @@
 import ./helpers { lengths_of, policy_of, spans_of }
+import ./kept { Kept }
 import ./lengths { LengthList, Lengths }
 import ./policy { Blocked }
 import ./spans { Span }
@@ -66,18 +67,43 @@ test "the count is exact past 2^128" {
 // The model knows nothing of the tree. It tries every list of prefixes in a world of 16 addresses.
 type Mark = neither | wanted | forbidden
 
+// A prefix to keep, among a world's first 8 addresses. It's the one of its size that has `address`.
+type BlockAddress = Int where 0 <= it <= 7
+type BlockBits = Int where 0 <= it <= 3
+data Block { address: BlockAddress, host_bits: BlockBits }
+
+fn Block.size(self) -> Int { 1 << @host_bits }
+
+fn Block.start(self) -> Int { @address - @address % @size() }
+
+fn Block.overlaps(self, start: Int, size: Int) -> Bool {
+  @start() < start + size and start < @start() + @size()
+}
+
+fn Block.clashes_with(self, start: Int, size: Int) -> Bool {
+  @overlaps(start, size) and (start, size) != (@start(), @size())
+}
+
 // Returns the fewest extra addresses with which `limit` entries cover the world from `at` on.
-fn least_extra(world: [Mark], at: Size, limit: Int, sizes: [Int] = [1, 2, 4, 8, 16]) -> Int? {
+fn least_extra(
+  world: [Mark],
+  at: Size,
+  limit: Int,
+  sizes: [Int] = [1, 2, 4, 8, 16],
+  kept: [Block] = [],
+) -> Int? {
   if at == world.size { return 0 }
 
   var costs = List<Int>()
-  if world[at] != :wanted and least_extra(world, at + 1, limit, sizes) is some(rest) {
+  is_needed = world[at] == :wanted or kept.any(block => block.overlaps(at, 1))
+  if not is_needed and least_extra(world, at + 1, limit, sizes, kept) is some(rest) {
     costs.push(rest)
   }
 
   for size in sizes {
     if limit == 0 or at % size != 0 or world[at..at + size].has(:forbidden) { continue }
-    if least_extra(world, at + size, limit - 1, sizes) is some(rest) {
+    if kept.any(block => block.clashes_with(at, size)) { continue }
+    if least_extra(world, at + size, limit - 1, sizes, kept) is some(rest) {
       costs.push(world[at..at + size].count(mark => mark == :neither) + rest)
     }
   }
@@ -130,7 +156,8 @@ test "agrees with trying every list" (world: [Mark; 16]) {
 // every way to share the entries. Each bit of `size_bits` allows entries of that many addresses.
 type Limit = Int where 0 <= it <= 7
 type SizeBits = Int where 1 <= it <= 15
-data World { marks: [Mark; 8], limit: Limit?, size_bits: SizeBits }
+type Blocks = List<Block> where it.size <= 4
+data World { marks: [Mark; 8], limit: Limit?, size_bits: SizeBits, kept: Blocks }
 
 fn World.sizes(self) -> List<Int> { [1, 2, 4, 8].filter(size => (@size_bits & size) != 0) }
 
@@ -148,6 +175,28 @@ fn World.with_forbidden_as(self, other: Mark) -> World {
   world
 }
 
+fn World.with_nothing_kept(self) -> World { World { ..self, kept: [] } }
+
+// Drops the kept prefixes that would be refused, and leaves any repeats.
+fn World.with_keepable(self) -> World {
+  var kept = List<Block>()
+  for block in @kept {
+    if @sizes().has(block.size())
+        and not @marks[block.start()..][..block.size()].has(:forbidden)
+        and not kept.any(other => other.clashes_with(block.start(), block.size())) {
+      kept.push(block)
+    }
+  }
+
+  World { ..self, kept }
+}
+
+fn World.kept_prefixes(self, family: Family, origin: Wide) -> List<Prefix> {
+  @kept.map(
+    block => Prefix.whole(family).part_at(origin.plus(wide_of(block.address)), block.host_bits)
+  )
+}
+
 fn World.blocked(self, origin: Wide) -> Blocked? {
   for at, mark in @marks {
     blocks = @sizes().map(size => @marks[at - at % size..][..size])
@@ -162,7 +211,7 @@ fn World.blocked(self, origin: Wide) -> Blocked? {
 
 // Returns the fewest extra addresses for each number of entries.
 fn World.costs(self) -> List<Int?> {
-  List.filled_by(9, limit => least_extra(@marks, 0, limit, @sizes()))
+  List.filled_by(9, limit => least_extra(@marks, 0, limit, @sizes(), @kept))
 }
 
 fn World.fewest(self) -> Int {
@@ -189,10 +238,12 @@ fn best_share(v4: World, v6: World, limits: Limits) -> (Int, Int) {
 fn expect_to_agree(v4: World, v6: World) {
   both = spans_of("255.255.255.248 ::")
   blocked = v4.blocked(both[0].start) else v6.blocked(both[1].start)
+  kept = v6.kept_prefixes(:v6, both[1].start) + v4.kept_prefixes(:v4, both[0].start)
   policy = Policy.of(
     marked(v4.marks, :wanted, both[0].start) + marked(v6.marks, :wanted, both[1].start),
     marked(v4.marks, :forbidden, both[0].start) + marked(v6.marks, :forbidden, both[1].start),
     Lengths { v4: v4.lengths(32), v6: v6.lengths(128) },
+    Kept.of(kept),
   ) catch Blocked(found) {
     expect found == blocked
     return
@@ -229,13 +280,29 @@ fn expect_to_agree(v4: World, v6: World) {
       world = if entry.prefix.family == :v4 { v4 } else { v6 }
       expect world.sizes().has(1 << entry.prefix.host_bits)
     }
+
+    listed = list.entries.map(entry => entry.prefix)
+    for prefix in kept {
+      expect listed.filter(other => other.span().overlaps(prefix.span())) == [prefix]
+    }
   }
 }
 
 test "agrees with trying every allowed list in both families" (v4: World, v6: World) {
-  expect_to_agree(v4.with_forbidden_as(each(Mark.all)), v6.with_forbidden_as(each(Mark.all)))
+  expect_to_agree(
+    v4.with_forbidden_as(each(Mark.all)).with_nothing_kept(),
+    v6.with_forbidden_as(each(Mark.all)).with_nothing_kept(),
+  )
 }
 
 test "agrees with trying every share between the families" (v4: World, v6: World) {
-  expect_to_agree(World { ..v4, size_bits: 15 }, World { ..v6, size_bits: 15 })
+  expect_to_agree(World { ..v4, size_bits: 15, kept: [] }, World { ..v6, size_bits: 15, kept: [] })
+}
+
+test "agrees with trying every list that has the kept entries" (v4: World, v6: World) {
+  mark = each(Mark.all)
+  expect_to_agree(
+    World { ..v4, size_bits: each(v4.size_bits, 15) }.with_forbidden_as(mark).with_keepable(),
+    v6.with_forbidden_as(mark).with_keepable(),
+  )
 }

@@ -3,8 +3,8 @@ import addr { Addr }
 import ./helpers { policy_of, spans_of }
 
 // Reads the report back with Python. Its entries have to be the wanted and the listed addresses.
-fn expect_to_read_back(wanted: Str, limit: Size) {
-  policy = policy_of(wanted)
+fn expect_to_read_back(wanted: Str, limit: Size, keep: Str = "") {
+  policy = policy_of(wanted, keep: keep)
   list = allowlist.squeeze(policy, Limits { total: limit })
   report = render(list, Limits { total: limit }, policy, true)
 
@@ -18,6 +18,12 @@ fn expect_to_read_back(wanted: Str, limit: Size) {
 test "the deepest trees are squeezed and printed" {
   wanted = "0.0.0.1-255.255.255.254 ::1-ffff:ffff:ffff:ffff:ffff:ffff:ffff:fffe"
   expect_to_read_back(wanted, each(2, 3, 33, 129, 315, 316, 1 << 56))
+}
+
+test "the narrowest and the widest prefixes are kept and printed" {
+  keep =
+    each("0.0.0.0 255.255.255.255 :: ffff:ffff:ffff:ffff:ffff:ffff:ffff:ffff", "0.0.0.0/0 ::/0")
+  expect_to_read_back(each("", "10.0.0.1 ::2", "0.0.0.0/0 ::/0"), 320, keep)
 }
 
 type Ends = List<Addr> where it.size <= 8
