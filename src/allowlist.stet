@@ -1,6 +1,8 @@
 // Squeezes what's wanted into a limited number of entries.
 import ./limits { Limits, count_in }
-import ./policy { Candidate, Entry, Policy, are_in_order, spent_on, stays_within, total_extra }
+import ./policy {
+  Candidate, Entry, Policy, are_in_order, covers, spent_on, stays_within, total_extra,
+}
 import ./prefixes { Family, Prefix }
 import ./scores { Score, Split, are_steps }
 import ./search { Table }
@@ -32,6 +34,14 @@ spec fn is_met_once_raised(
   }
 }
 
+spec fn stands_alone(prefix: Prefix, entries: [Entry]) -> Bool {
+  any at in 0..entries.size {
+    entries[at].prefix == prefix and every other in 0..entries.size {
+      if other != at { not entries[other].prefix.meets(prefix) }
+    }
+  }
+}
+
 pub fn squeeze(policy: Policy, limits: Limits) -> Allowlist {
   // Every wanted address is covered and no forbidden one is, by allowed lengths and within every
   // limit.
@@ -46,6 +56,11 @@ pub fn squeeze(policy: Policy, limits: Limits) -> Allowlist {
 
   claim if succeeds { are_in_order(result.entries) }
   claim if succeeds { result.extra.value() == policy.extra_under(result.entries) }
+
+  // Each kept prefix is an entry, and no other entry overlaps it, not even a second copy.
+  claim if succeeds {
+    every prefix in policy.kept.prefixes { stands_alone(prefix, result.entries) }
+  }
 
   // No list does better.
   claim if succeeds { limits.need_at_least(policy, result.extra.value(), none) }
@@ -113,6 +128,7 @@ pub fn squeeze(policy: Policy, limits: Limits) -> Allowlist {
   v4_entries = search.choose(v4, v4_table, best.left)
   v6_entries = search.choose(v6, v6_table, best.right)
   proof families_join(policy, v4_entries, v6_entries)
+  proof kept_entries_stand_alone(policy, v4_entries + v6_entries)
 
   extra = best.total.extra
   saving = extra.minus(min(with_v4.total.extra, with_v6.total.extra))

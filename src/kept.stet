@@ -17,6 +17,17 @@ pub spec fn Kept.has(self, address: Int) -> Bool {
   any prefix in @prefixes { prefix.has(address) }
 }
 
+pub spec fn Kept.is_outside(self, region: Prefix) -> Bool {
+  every prefix in @prefixes { not prefix.meets(region) }
+}
+
+// The entry is one of the kept prefixes, or overlaps none of them.
+pub spec fn Kept.is_spared_by(self, entry: Prefix) -> Bool {
+  every prefix in @prefixes {
+    if prefix.meets(entry) { prefix == entry }
+  }
+}
+
 // Two different prefixes that share an address, so no list could keep both.
 pub data Overlap { first: Prefix, second: Prefix }
 
@@ -33,7 +44,11 @@ pub fn Kept.of(given: [Prefix]) -> Kept {
 
   sorted = given.sorted_by(prefix => prefix.start)
   var distinct = List<Prefix>()
-  for prefix in sorted {
+  for at, prefix in sorted {
+    invariant are_separate(distinct)
+    invariant every done in distinct { sorted[..at].has(done) }
+    invariant every done in sorted[..at] { distinct.has(done) }
+
     if distinct.last() is some(last) and prefix.start < last.span().end {
       if prefix != last { fail Overlap { first: last, second: prefix } }
     } else {
@@ -44,14 +59,25 @@ pub fn Kept.of(given: [Prefix]) -> Kept {
   Kept { prefixes: distinct }
 }
 
-// Returns the kept prefixes that have an address in `region`.
-pub fn Kept.touching(self, region: Prefix) -> [Prefix] {
-  claim are_separate(result)
-  claim every prefix in result { @prefixes.has(prefix) and prefix.meets(region) }
-  claim every prefix in @prefixes {
-    if prefix.meets(region) { result.has(prefix) }
-  }
+// These are just the kept prefixes that have an address in `region`, in order.
+pub spec fn Kept.are_touching(self, found: [Prefix], region: Prefix) -> Bool {
+  are_separate(found)
+    and (every prefix in found { @prefixes.has(prefix) and prefix.meets(region) })
+    and every prefix in @prefixes {
+      if prefix.meets(region) { found.has(prefix) }
+    }
+}
 
-  rest = @prefixes[@prefixes.partition_point(each => each.span().end <= region.start)..]
-  rest[..rest.partition_point(each => each.start < region.span().end)]
+pub fn Kept.touching(self, region: Prefix) -> [Prefix] {
+  claim @are_touching(result, region)
+
+  span = region.span()
+  from = @prefixes.partition_point(each => each.span().end <= span.start)
+  to = @prefixes.partition_point(each => each.start < span.end)
+  prove if from > 0 { @prefixes[from - 1].span().end <= span.start }
+  prove if from < @prefixes.size { @prefixes[from].span().end > span.start }
+  prove every at, prefix in @prefixes { (at < from) == (prefix.end() <= region.start.value()) }
+  prove every at, prefix in @prefixes { (at < to) == (prefix.start.value() < region.end()) }
+
+  @prefixes[from..to]
 }

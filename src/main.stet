@@ -11,7 +11,7 @@ import ./limits { Limits }
 import ./policy { Blocked, Conflict, Policy, Unkeepable }
 import ./ranges { BadLines, BadPrefix, Line, Range }
 import ./report
-import ./spans { Address, AddressSet }
+import ./spans { Address, AddressSet, Span }
 import ./wide { Wide }
 
 // Covers the wanted ranges with a limited number of prefixes, and the fewest extra addresses.
@@ -72,6 +72,7 @@ spec fn is_asked_for(policy: Policy, limits: Limits, options: Options) -> Bool {
   is_read_from(policy.wanted, options.wanted)
     and is_read_from(policy.forbidden, options.forbid)
     and has_lengths_of(policy.lengths, options)
+    and is_kept_as_given(policy.kept, options.keep)
     and limits.total == options.limit
     and limits.v4 == options.v4_limit
     and limits.v6 == options.v6_limit
@@ -118,7 +119,20 @@ fn read_options() -> Options {
   options
 }
 
+// Just the prefixes that Python read in these texts are kept.
+spec fn is_kept_as_given(kept: Kept, texts: [Text]) -> Bool {
+  any ranges.parse_prefixes(_) returned given {
+    ranges.are_prefixes_of(given, texts)
+      and (every prefix in given { kept.prefixes.has(prefix) })
+      and every prefix in kept.prefixes { given.has(prefix) }
+  }
+}
+
 fn read_kept(texts: [Text]) -> Kept {
+  claim if succeeds { is_kept_as_given(result, texts) }
+  claim fails == (ranges.parse_prefixes failed _ or Kept.of failed _)
+  claim if fails Failure { reason, .. } { reason == :bad_input }
+
   Kept.of(ranges.parse_prefixes(texts)) catch e {
     fail failure(:bad_input, match e {
       BadPrefix { text, reason } => "--keep {text} {reason}"
@@ -212,15 +226,31 @@ spec fn is_conflict(options: Options) -> Bool {
 
 // Every allowed entry for some wanted address has a forbidden one.
 spec fn is_blocked(options: Options) -> Bool {
-  any Policy.of(wanted, forbidden, allowed) failed Blocked(_) {
-    has_lengths_of(allowed, options)
-      and (any read_ranges(files) returned listed {
-        files == options.wanted and wanted == listed.map(range => range.span)
-      })
-      and (any read_ranges(files) returned listed {
-        files == options.forbid and forbidden == listed.map(range => range.span)
-      })
+  any Policy.of(wanted, forbidden, allowed, _) failed Blocked(_) {
+    are_terms_of(options, wanted, forbidden, allowed)
   }
+}
+
+// Some kept prefix has a forbidden address, or a length that isn't allowed.
+spec fn is_unkeepable(options: Options) -> Bool {
+  any Policy.of(wanted, forbidden, allowed, kept) failed Unkeepable(_) {
+    are_terms_of(options, wanted, forbidden, allowed) and is_kept_as_given(kept, options.keep)
+  }
+}
+
+spec fn are_terms_of(
+  options: Options,
+  wanted: [Span],
+  forbidden: [Span],
+  allowed: Lengths,
+) -> Bool {
+  has_lengths_of(allowed, options)
+    and (any read_ranges(files) returned listed {
+      files == options.wanted and wanted == listed.map(range => range.span)
+    })
+    and (any read_ranges(files) returned listed {
+      files == options.forbid and forbidden == listed.map(range => range.span)
+    })
 }
 
 fn line_with(address: Wide, listed: [Range]) -> Line {
@@ -237,14 +267,16 @@ fn read_policy(options: Options) -> Policy {
   claim if succeeds { is_read_from(result.wanted, options.wanted) }
   claim if succeeds { is_read_from(result.forbidden, options.forbid) }
   claim if succeeds { has_lengths_of(result.lengths, options) }
+  claim if succeeds { is_kept_as_given(result.kept, options.keep) }
 
-  // Files that could be read are refused only if a wanted range overlaps a forbidden one, or the
-  // allowed lengths can't keep the two apart.
+  // What could be read is refused only if a wanted range overlaps a forbidden one, the allowed
+  // lengths can't keep the two apart, or no list may have some kept prefix.
   claim if fails Failure { reason, .. } {
-    if read_ranges failed _ {
+    if read_kept failed _ or read_ranges failed _ {
       reason == :bad_input
     } else {
-      reason == :impossible and (is_conflict(options) or is_blocked(options))
+      reason == :impossible
+        and (is_conflict(options) or is_blocked(options) or is_unkeepable(options))
     }
   }
 

@@ -21,6 +21,12 @@ pub type Policy {
       Family.v4.has(address.number) or Family.v6.has(address.number)
     }
   }
+  claim every prefix in @kept.prefixes { is_keepable(prefix, @forbidden, @lengths) }
+
+spec fn is_keepable(prefix: Prefix, forbidden: AddressSet, lengths: Lengths) -> Bool {
+  lengths.has(prefix.family, prefix.host_bits)
+    and every address in prefix.start.value()..prefix.end() { not forbidden.has(address) }
+}
 
 // `extra` counts the prefix's addresses that aren't wanted.
 pub data Entry { prefix: Prefix, extra: Wide }
@@ -36,13 +42,19 @@ pub spec fn Policy.allows_length(self, prefix: Prefix) -> Bool {
   @lengths.has(prefix.family, prefix.host_bits)
 }
 
-// The entries have allowed lengths, and cover every wanted address and no forbidden one. Their
-// `extra` fields play no part.
+// A list has to cover a kept address, though it's extra unless it's wanted too.
+pub spec fn Policy.needs(self, address: Int) -> Bool { @wanted.has(address) or @kept.has(address) }
+
+// The entries have allowed lengths, and cover every wanted or kept address and no forbidden one. A
+// kept prefix is covered only by itself. The entries' `extra` fields play no part.
 pub spec fn Policy.is_kept_by(self, entries: [Entry]) -> Bool {
-  (every entry in entries { @allows_length(entry.prefix) }) and every address: Address {
-    (if @wanted.has(address.number) { covers(entries, address.number) })
-      and (if @forbidden.has(address.number) { not covers(entries, address.number) })
-  }
+  (every entry in entries {
+    @allows_length(entry.prefix) and @kept.is_spared_by(entry.prefix)
+  })
+    and every address: Address {
+      (if @needs(address.number) { covers(entries, address.number) })
+        and (if @forbidden.has(address.number) { not covers(entries, address.number) })
+    }
 }
 
 // Counts, one by one, the addresses in `from..to` that are covered and aren't wanted.
@@ -67,28 +79,27 @@ pub spec fn Policy.forbids(self, prefix: Prefix) -> Bool {
   any address in prefix.start.value()..prefix.end() { @forbidden.has(address) }
 }
 
-pub spec fn Policy.wants_some(self, prefix: Prefix) -> Bool {
-  any address in prefix.start.value()..prefix.end() { @wanted.has(address) }
+pub spec fn Policy.needs_some(self, prefix: Prefix) -> Bool {
+  any address in prefix.start.value()..prefix.end() { @needs(address) }
 }
 
-// The entry has an allowed length and no forbidden address, and its count is exact.
+// The entry has an allowed length, no forbidden address and an exact count, and spares what's kept.
 pub spec fn Policy.allows(self, entry: Entry) -> Bool {
   addresses = range_list(entry.prefix.start.value(), entry.prefix.end())
   entry.extra.value() == addresses.count(address => not @wanted.has(address))
     and @allows_length(entry.prefix)
+    and @kept.is_spared_by(entry.prefix)
     and every address in entry.prefix.start.value()..entry.prefix.end() {
       not @forbidden.has(address)
     }
 }
 
-// The entries are allowed and in order, lie in the region and cover all that's wanted there.
+// The entries are allowed and in order, lie in the region and cover all that's needed there.
 pub spec fn Policy.is_cover(self, entries: [Entry], region: Prefix) -> Bool {
   are_in_order(entries)
     and (every entry in entries { @allows(entry) and entry.prefix.is_inside(region) })
     and every address: Address {
-      if region.has(address.number) and @wanted.has(address.number) {
-        covers(entries, address.number)
-      }
+      if region.has(address.number) and @needs(address.number) { covers(entries, address.number) }
     }
 }
 
@@ -116,7 +127,7 @@ pub fn Policy.of(
     }
   }
 
-  claim if succeeds { result.lengths == lengths }
+  claim if succeeds { result.lengths == lengths and result.kept == kept }
   claim if fails Conflict { address } {
     spans.is_listed(wanted, address.value()) and spans.is_listed(forbidden, address.value())
   }
@@ -134,6 +145,15 @@ pub fn Policy.of(
       and are_inseparable(lengths, address.value(), neighbor.value())
   }
 
+  claim if fails Unkeepable { prefix, forbidden: inside } {
+    kept.prefixes.has(prefix)
+      and if inside is some(address) {
+        prefix.has(address.value()) and spans.is_listed(forbidden, address.value())
+      } else {
+        not lengths.has(prefix.family, prefix.host_bits)
+      }
+  }
+
   wanted_set = AddressSet.of(wanted)
   forbidden_set = AddressSet.of(forbidden)
   for span in wanted_set.spans {
@@ -142,15 +162,21 @@ pub fn Policy.of(
     }
   }
 
-  policy = Policy { wanted: wanted_set, forbidden: forbidden_set, lengths, kept }
+  policy = Policy { wanted: wanted_set, forbidden: forbidden_set, lengths, kept: nothing_kept }
   if (policy.first_blocked(:v4) else policy.first_blocked(:v6)) is some(blocked) { fail blocked }
-  if policy.first_unkeepable() is some(unkeepable) { fail unkeepable }
+  if policy.first_unkeepable(kept) is some(unkeepable) { fail unkeepable }
 
-  policy
+  Policy { ..policy, kept }
 }
 
-fn Policy.first_unkeepable(self) -> Unkeepable? {
-  for prefix in @kept.prefixes {
+fn Policy.first_unkeepable(self, kept: Kept) -> Unkeepable? {
+  claim if result is none {
+    every prefix in kept.prefixes { is_keepable(prefix, @forbidden, @lengths) }
+  }
+
+  claim if result is some(found) { kept.prefixes.has(found.prefix) and @is_unkeepable(found) }
+
+  for prefix in kept.prefixes {
     if not @lengths.allows(prefix.family, prefix.host_bits) {
       return Unkeepable { prefix, forbidden: none }
     }
@@ -161,6 +187,11 @@ fn Policy.first_unkeepable(self) -> Unkeepable? {
   }
 
   none
+}
+
+spec fn Policy.is_unkeepable(self, found: Unkeepable) -> Bool {
+  address = found.forbidden else return not @allows_length(found.prefix)
+  found.prefix.has(address.value()) and @forbidden.has(address.value())
 }
 
 // No prefix of an allowed length has `address` without `neighbor`.

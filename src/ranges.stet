@@ -169,7 +169,8 @@ fn prefix_of(text: Str, reading: Reading) -> Prefix {
     :refused(reason) => fail BadPrefix { text, reason }
     :range(bounds) => {
       span = span_of(bounds)
-      prefix = Prefix.whole(if bounds.first.size == 4 { :v4 } else { :v6 }).narrowed_to(span)
+      whole = if bounds.first.size == 4 { Prefix.whole(:v4) } else { Prefix.whole(:v6) }
+      prefix = whole.narrowed_to(span)
       if text.has('-') or prefix.span() != span {
         fail BadPrefix { text, reason: "is a range, not an address or a prefix" }
       }

@@ -8,12 +8,13 @@ part proofs/tiling
 // `host_bits` is each entry's.
 pub data Tiling { prefix: Prefix, host_bits: Bits } where host_bits <= prefix.host_bits
 
-// The prefix is wanted in full, and no wider entries would fit in it.
+// The prefix is wanted in full, none of it is kept, and no wider entries would fit in it.
 pub spec fn Tiling.fits(self, policy: Policy) -> Bool {
   policy.lengths.has(@prefix.family, @host_bits)
     and (every wider in @host_bits + 1..@prefix.host_bits + 1 {
       not policy.lengths.has(@prefix.family, wider)
     })
+    and policy.kept.is_outside(@prefix)
     and every address in @prefix.start.value()..@prefix.end() { policy.wanted.has(address) }
 }
 

@@ -62,7 +62,7 @@ spec fn Parts.go_with(self, merged: Entry?) -> Bool {
 
 // The tree is right about this policy, within its own region.
 pub spec fn Tree.fits(self, policy: Policy) -> Bool {
-  if @parts is :nothing_wanted { return not policy.wants_some(@region) }
+  if @parts is :nothing_wanted { return not policy.needs_some(@region) }
 
   is_core(policy, @region, @core) and is_merger(policy, @region, @core, @merged) and match @parts {
     :halves(both) => both.left.fits(policy)
@@ -70,26 +70,32 @@ pub spec fn Tree.fits(self, policy: Policy) -> Bool {
       and @core.has_halves(both.left.region, both.right.region)
 
     :tiles(tiling) => tiling.prefix == @core and tiling.fits(policy)
-    else =>
-      @merged is some(entry) and (entry.extra.value() == 0 or has_nothing_below(policy, @core))
+    else => @merged is some(entry)
+      and (entry.extra.value() == 0
+        or has_nothing_below(policy, @core)
+        or policy.kept.prefixes.has(@core))
   }
 }
 
-// Something in the region is wanted, and all of that is in `core`.
+// Something in the region is wanted or kept, and all of that is in `core`.
 pub spec fn is_core(policy: Policy, region: Prefix, core: Prefix) -> Bool {
-  core.is_inside(region) and policy.wants_some(core) and every address: Address {
-    if region.has(address.number) and policy.wanted.has(address.number) { core.has(address.number) }
+  core.is_inside(region) and policy.needs_some(core) and every address: Address {
+    if region.has(address.number) and policy.needs(address.number) { core.has(address.number) }
   }
 }
 
-// Any prefix of an allowed length between the core and the region holds `merged`, or is forbidden.
+// Any prefix of an allowed length between the core and the region holds `merged`, or is ruled out.
 pub spec fn is_merger(policy: Policy, region: Prefix, core: Prefix, merged: Entry?) -> Bool {
   (if merged is some(entry) {
     policy.allows(entry) and core.is_inside(entry.prefix) and entry.prefix.is_inside(region)
   })
     and every prefix: Prefix {
       if policy.allows_length(prefix) and core.is_inside(prefix) and prefix.is_inside(region) {
-        if merged is some(entry) { entry.prefix.is_inside(prefix) } else { policy.forbids(prefix) }
+        if merged is some(entry) {
+          entry.prefix.is_inside(prefix)
+        } else {
+          policy.forbids(prefix) or not policy.kept.is_spared_by(prefix)
+        }
       }
     }
 }
@@ -140,6 +146,26 @@ fn grow(policy: Policy, region: Prefix) -> Tree {
 
 // The same, for a region that has these kept prefixes.
 fn grow_around(policy: Policy, region: Prefix, kept: [Prefix]) -> Tree {
+  proved require policy.kept.are_touching(kept, region) and kept.size > 0
+  claim result.fits(policy) and result.region == region and result.fewest.value() > 0
+
+  core = core_around(policy, region, kept)
+  if core == kept[0] {
+    entry = Entry { prefix: core, extra: policy.wanted.count_missing(core.span()) }
+    proof kept_is_its_own_merger(policy, region, entry)
+    return node(region, core, entry, :indivisible)
+  }
+
+  (lower, upper) = core.halves()
+  both = Halves { left: grow(policy, lower), right: grow(policy, upper) }
+  proof nothing_merges_over_kept(policy, region, core, kept[0])
+  node(region, core, none, :halves(Frozen.of(both)))
+}
+
+fn core_around(policy: Policy, region: Prefix, kept: [Prefix]) -> Prefix {
+  proved require policy.kept.are_touching(kept, region) and kept.size > 0
+  claim is_core(policy, region, result) and kept[0].is_inside(result)
+
   var extent = Span { start: kept[0].start, end: kept[kept.size - 1].span().end }
   if policy.wanted.overlaps(region.span()) {
     wanted = policy.wanted.extent_in(region.span())
@@ -147,20 +173,16 @@ fn grow_around(policy: Policy, region: Prefix, kept: [Prefix]) -> Tree {
   }
 
   core = region.narrowed_to(extent)
-  if core == kept[0] {
-    entry = Entry { prefix: core, extra: policy.wanted.count_missing(core.span()) }
-    return node(region, core, entry, :indivisible)
-  }
+  prove every prefix in kept { prefix.is_inside(core) }
+  prove policy.needs(kept[0].start.value())
 
-  (lower, upper) = core.halves()
-  both = Halves { left: grow(policy, lower), right: grow(policy, upper) }
-  node(region, core, none, :halves(Frozen.of(both)))
+  core
 }
 
 // Widens an entry to an allowed length. Returns none if it would then be forbidden, or outgrow the
 // region, where it's the merger of a node above.
 fn merger(policy: Policy, region: Prefix, tightest: Entry) -> Entry? {
-  proved require tightest.prefix.is_inside(region)
+  proved require tightest.prefix.is_inside(region) and policy.kept.is_outside(region)
   proved require tightest.extra.value() == policy.wanted.missing_from(tightest.prefix.span())
   claim is_merger(policy, region, tightest.prefix, result)
 

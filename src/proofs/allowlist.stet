@@ -7,6 +7,10 @@ proof fn families_are_separate(list: [Entry], family: Family) {
   claim spent_on(list, Prefix.whole(family)) == count_in(list, family)
 }
 
+proof fn is_in_a_family(prefix: Prefix) {
+  claim prefix.is_inside(Prefix.whole(:v4)) or prefix.is_inside(Prefix.whole(:v6))
+}
+
 proof fn families_add_up(list: [Entry]) {
   claim count_in(list, :v4) + count_in(list, :v6) == list.size
 }
@@ -33,8 +37,22 @@ proof fn families_join(policy: Policy, v4: [Entry], v6: [Entry]) {
 
   counts_join(v4, v6)
 
+  prove every prefix in policy.kept.prefixes {
+    prefix.is_inside(Prefix.whole(:v4)) or prefix.is_inside(Prefix.whole(:v6))
+  } by {
+    is_in_a_family(prefix)
+  }
+
   policy.allowed_cover_is_kept(v4 + v6)
   policy.extras_add_up(v4 + v6, 1 << 129)
+}
+
+proof fn kept_entries_stand_alone(policy: Policy, list: [Entry]) {
+  require policy.is_kept_by(list) and are_in_order(list)
+  claim every prefix in policy.kept.prefixes { stands_alone(prefix, list) } by {
+    prove policy.kept.has(prefix.start.value())
+    prove covers(list, prefix.start.value())
+  }
 }
 
 proof fn joined_list_exists(

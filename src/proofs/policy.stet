@@ -4,7 +4,7 @@ part of policy
 pub proof fn Policy.allowed_cover_is_kept(self, entries: [Entry]) {
   require every entry in entries { @allows(entry) }
   require every address: Address {
-    if @wanted.has(address.number) { covers(entries, address.number) }
+    if @needs(address.number) { covers(entries, address.number) }
   }
 
   claim @is_kept_by(entries)
@@ -80,11 +80,11 @@ pub proof fn spending_grows(list: [Entry], inner: Prefix, outer: Prefix) {
 }
 
 pub proof fn Policy.has_an_entry_on(self, list: [Entry], prefix: Prefix) {
-  require @is_kept_by(list) and @wants_some(prefix)
+  require @is_kept_by(list) and @needs_some(prefix)
   claim any entry in list { entry.prefix.meets(prefix) }
 
   prove every address in prefix.start.value()..prefix.end() {
-    if @wanted.has(address) {
+    if @needs(address) {
       any entry in list { entry.prefix.meets(prefix) }
     }
   }
@@ -128,10 +128,10 @@ pub proof fn Policy.sides_have_no_more(
   @part_has_no_more(list, left.end(), to, right)
 }
 
-// The two sides have all that's wanted in the region.
+// The two sides have all that's needed in the region.
 pub spec fn Policy.divides(self, region: Prefix, left: Prefix, right: Prefix) -> Bool {
   are_inside(region, left, right) and every address: Address {
-    if region.has(address.number) and @wanted.has(address.number) {
+    if region.has(address.number) and @needs(address.number) {
       left.has(address.number) or right.has(address.number)
     }
   }

@@ -25,6 +25,20 @@ proof fn narrowest_is_inside_the_rest(core: Prefix, narrowest: Prefix) {
   prefixes.smaller_is_inside_or_apart(core, narrowest)
 }
 
+proof fn kept_is_its_own_merger(policy: Policy, region: Prefix, entry: Entry) {
+  require policy.kept.prefixes.has(entry.prefix) and entry.prefix.is_inside(region)
+  require entry.extra.value() == policy.wanted.missing_from(entry.prefix.span())
+  claim is_merger(policy, region, entry.prefix, entry)
+}
+
+proof fn nothing_merges_over_kept(policy: Policy, region: Prefix, core: Prefix, kept: Prefix) {
+  require policy.kept.prefixes.has(kept) and kept.is_inside(core) and kept != core
+  claim is_merger(policy, region, core, none)
+
+  prefixes.inner_is_no_wider(kept, core)
+  if core.is_inside(kept) { prefixes.inner_is_no_wider(core, kept) }
+}
+
 // The list lets in at least as many addresses as the merger does.
 pub spec fn Tree.is_no_better_than_merged(self, policy: Policy, list: [Entry]) -> Bool {
   @merged is some(entry) and entry.extra.value() <= policy.extra_in(list, @region)
