@@ -80,12 +80,13 @@ def check_family(version, lengths, limit, line, rows):
     assert extra_in(line) == sum(extra_in(text) for _, text in own), line
 
 
-def check(limit, wanted, forbidden, shows_extra=False, families=()):
+def check(limit, wanted, forbidden, shows_extra=False, families=(), kept=()):
     """Checks the list for this limit, and returns its extra addresses and its saving.
 
     `families` is empty, or has the version, the allowed lengths and the limit of each family.
     """
     options = ["--show-extra"] if shows_extra else []
+    options += [f"--keep={network}" for network in kept]
     for version, lengths, own_limit in families:
         options += [f"--v{version}-lengths={','.join(map(str, lengths))}", f"--v{version}-limit={own_limit}"]
     result = run(limit, *options)
@@ -100,6 +101,7 @@ def check(limit, wanted, forbidden, shows_extra=False, families=()):
     entries = [ipaddress.ip_network(line.split()[0]) for line in lines]
 
     assert len(entries) <= limit
+    assert set(kept) <= set(entries)
     assert all(bounds(a)[1] <= bounds(b)[0] for a, b in itertools.pairwise(entries))
     assert sum(map(wanted.inside, entries)) == wanted.totals[-1]
     for entry, line in zip(entries, lines):
@@ -138,6 +140,11 @@ def main():
 
     v4_lengths, v6_lengths = [*range(0, 21, 2), 24, 32], [*range(0, 65, 4), 128]
     check(10_000, wanted, forbidden, families=[(4, v4_lengths, 8_000), (6, v6_lengths, 3_000)])
+
+    drawn = [random_network(rng) for _ in range(1_000)]
+    allowed = [network for network in drawn if not forbidden.inside(network)]
+    kept = [a for a in allowed if not any(a != b and a.overlaps(b) for b in allowed)]
+    check(10_000, wanted, forbidden, kept=kept)
 
 
 main()
