@@ -28,7 +28,7 @@ An empty file or pipe is refused, whether it's wanted or forbidden, since that's
 | Exit code | Meaning |
 |-|-|
 | 0 | The list was printed. |
-| 1 | A limit is too small, an address is both wanted and forbidden, or every allowed entry for a wanted address holds a forbidden one. |
+| 1 | A limit is too small, an address is both wanted and forbidden, every allowed entry for a wanted address holds a forbidden one, or a kept prefix holds one or has a length that isn't allowed. |
 | 2 | An option, a file or a line is wrong, a file is empty, or the folder beside the command is missing. |
 | 3 | The output couldn't be written in full. |
 | 101 | The command crashed, or its Python process was killed. |
@@ -62,10 +62,27 @@ These options work in any combination. `--limit` is still required, and caps the
 
 Or rule out wide IPv4 entries, as with `--v4-lengths 8-32`. `--v4-limit` doesn't help here, since it reserves nothing for IPv4.
 
+## Keeping an entry just as it is
+`--keep PREFIX` puts that prefix in the list as an entry of its own, so that you can later delete it by itself. It's never widened, narrowed or split, and no other entry overlaps it. You can repeat the option, for either family.
+
+    $ echo 10.0.0.0/22 > site.txt
+
+    $ out/allowlist site.txt --keep 10.0.3.0/24 --limit 3
+    10.0.0.0/23         # 0 extra addresses
+    10.0.2.0/24         # 0 extra addresses
+    10.0.3.0/24         # 0 extra addresses
+    # 3 entries (limit 3), 0 extra addresses in all.
+    # One more entry would save 0 extra addresses.
+
+- PREFIX is an address or a prefix, written as in a file. A dashed range or stray host bits are refused with exit code 2, and so are two different prefixes that overlap. The same one given twice counts once, however it's spelled.
+- Kept entries count toward the limits. The saving from one more entry, and the smallest limit that works, are those of lists that have them.
+- Keeping an address doesn't make it wanted. A kept entry's addresses that aren't in your wanted files are extra, and it's printed even if all of them are.
+- **`--keep` doesn't override `--forbid` or the allowed lengths.** A kept prefix that holds a forbidden address, or whose length isn't allowed, is refused with exit code 1.
+
 ## Time and memory
 With a limit of 10,000, it takes about 5 seconds for 100,000 addresses or prefixes, and about a minute and 1 GB for a million. A `FIRST-LAST` range takes as much memory as the prefixes that make it up, which can be dozens in IPv4 and hundreds in IPv6. So 100,000 ranges like `10.0.0.1-10.0.0.254` take 15 seconds and 900 MB, and 10,000 that each span nearly a /64 take 3 seconds and 700 MB.
 
-The family limits cost next to nothing, and so do lengths that seldom split a range, such as `8,16-32`. Lengths with wide gaps, such as `8,16,24,32`, cost more as the limit grows, since there are more ways to spend it:
+Kept entries and the family limits cost next to nothing, and so do lengths that seldom split a range, such as `8,16-32`. Lengths with wide gaps, such as `8,16,24,32`, cost more as the limit grows, since there are more ways to spend it:
 
 | Prefixes | Limit | Any length | Lengths with wide gaps |
 |-|-|-|-|
@@ -76,18 +93,20 @@ The family limits cost next to nothing, and so do lengths that seldom split a ra
 With such lengths, **the list can be far longer than the files,** up to the limit. If the limit allows, `--v4-lengths 32` turns one /10 into four million entries, which takes 3 seconds and 600 MB. A refusal only counts the entries, so it's quick however many are needed.
 
 ## What's proved
-The proofs run from the files' bytes to the printed text, except for what Python makes of each line. They hold for any number of files, any ranges, any lengths and any limits.
+The proofs run from the files' bytes to the printed text, except for what Python makes of each line and each `--keep`. They hold for any number of files, any ranges, any kept prefixes, any lengths and any limits.
 
-**Reading** (src/main.stet, src/ranges.stet and src/policy.stet)
+**Reading** (src/main.stet, src/ranges.stet, src/kept.stet and src/policy.stet)
 - Every file that's named is read, and Python is given every line that isn't blank or just a comment.
 - The wanted addresses are just those that Python read in the wanted files, and likewise the forbidden ones.
 - If a file can't be read, or is empty, or Python refuses one of its lines, no list is printed.
-- Otherwise the files are refused if some address is both wanted and forbidden. The only other reason to refuse them is that every allowed entry for some wanted address holds a forbidden one.
+- Otherwise the files are refused if some address is both wanted and forbidden. The only other reasons to refuse them are that every allowed entry for some wanted address holds a forbidden one, or that a kept prefix holds one or has a length that isn't allowed.
 - A file of only comments and blank lines is accepted if it has at least one comment, and it adds no address.
+- The kept prefixes are just those that Python read in the `--keep` options. If Python refuses one, or it's a dashed range, no list is printed. Two are refused as overlapping only if they differ and share an address.
 
 **Choosing** (`squeeze` in src/allowlist.stet)
 - Every wanted address is covered and no forbidden one is, and the list is within every limit.
 - Each entry is a prefix with an allowed length and no stray host bits, and no two overlap.
+- Each kept prefix is in the list exactly once, and no other entry overlaps it.
 - The count of extra addresses is exact, for each entry and in total.
 - No list on those terms lets in fewer, and no shorter one lets in as few.
 - One more entry saves just the number that's given in one of the families, and no more in either.
@@ -101,11 +120,12 @@ The proofs run from the files' bytes to the printed text, except for what Python
 
 ## What's only tested
 - What Python makes of a line, which includes refusing stray host bits. The tests compare it with a separate parser, on a stray bit in each position for each length, netmask and host mask, and on thousands of typos.
-- Reading the command line, so which files count as wanted or forbidden, that a name straight after `--forbid FILE` is refused, and what the limits and the allowed lengths are.
+- Reading the command line, so which files count as wanted or forbidden, that a name straight after `--forbid FILE` is refused, and what the limits, the allowed lengths and the `--keep` options are.
+- That `--keep` accepts every spelling of an address or a prefix that a file does.
 - The messages on standard error, including the files and lines that they name, their order, which of several faults is reported, and which of the exit codes 1, 2 and 3 a failure gets.
 - That a wanted address with no usable entry is always noticed, and that the lowest is named. It's proved that no list is printed if there is one.
 - That a run finishes without a panic. The proofs are about the runs that do.
 
 Python runs in a sandbox, and the shape of its answers is checked on every call: there's one for each line, and a range's ends are in order and of one family. The search also checks on every call that it can trace its best count back to a list, and would panic if it couldn't.
 
-The tests also compare the answers with a search of every possible list over 16 addresses, and over 8 of each family with drawn lengths and limits. They compare the whole report with a count of each address in eight generated files. A script recounts the built command's output in Python, for 100,000 ranges in 300 files, with and without those options.
+The tests also compare the answers with a search of every possible list over 16 addresses, and over 8 of each family with drawn lengths, limits and kept prefixes. They compare the whole report with a count of each address in eight generated files. A script recounts the built command's output in Python, for 100,000 ranges in 300 files, with and without those options.
