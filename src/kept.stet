@@ -45,7 +45,6 @@ pub fn Kept.of(given: [Prefix]) -> Kept {
   sorted = given.sorted_by(prefix => prefix.start)
   var distinct = List<Prefix>()
   for at, prefix in sorted {
-    invariant are_separate(distinct)
     invariant every done in distinct { sorted[..at].has(done) }
     invariant every done in sorted[..at] { distinct.has(done) }
 

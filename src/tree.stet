@@ -127,6 +127,7 @@ fn grow(policy: Policy, region: Prefix) -> Tree {
   if not kept.is_empty() { return grow_around(policy, region, kept) }
 
   core = region.narrowed_to(policy.wanted.extent_in(region.span()))
+  prove is_core(policy, region, core)  // Nothing here is kept, so only what's wanted is needed.
   tightest = Entry { prefix: core, extra: policy.wanted.count_missing(core.span()) }
   merged = merger(policy, region, tightest)
   is_exact = merged is some(entry) and entry.extra == wide.zero

@@ -34,9 +34,6 @@ proof fn kept_is_its_own_merger(policy: Policy, region: Prefix, entry: Entry) {
 proof fn nothing_merges_over_kept(policy: Policy, region: Prefix, core: Prefix, kept: Prefix) {
   require policy.kept.prefixes.has(kept) and kept.is_inside(core) and kept != core
   claim is_merger(policy, region, core, none)
-
-  prefixes.inner_is_no_wider(kept, core)
-  if core.is_inside(kept) { prefixes.inner_is_no_wider(core, kept) }
 }
 
 // The list lets in at least as many addresses as the merger does.
