@@ -96,20 +96,23 @@ With such lengths, **the list can be far longer than the files,** up to the limi
 The proofs run from the files' bytes to the printed text, except for what Python makes of each line and each `--keep`. They hold for any number of files, any ranges, any kept prefixes, any lengths and any limits.
 
 **Reading** (src/main.stet, src/ranges.stet, src/kept.stet and src/policy.stet)
-- Every file that's named is read, and Python is given every line that isn't blank or just a comment.
+- Before a list is printed, every file that's named is read, and Python is given every line that isn't blank or just a comment.
 - The wanted addresses are just those that Python read in the wanted files, and likewise the forbidden ones.
 - If a file can't be read, or is empty, or Python refuses one of its lines, no list is printed.
-- Otherwise the files are refused if some address is both wanted and forbidden. The only other reasons to refuse them are that every allowed entry for some wanted address holds a forbidden one, or that a kept prefix holds one or has a length that isn't allowed.
+- Apart from that, the files are refused only if:
+  - an address is both wanted and forbidden,
+  - every allowed entry for some wanted address holds a forbidden one, or
+  - a kept prefix holds a forbidden address, or has a length that isn't allowed.
 - A file of only comments and blank lines is accepted if it has at least one comment, and it adds no address.
-- The kept prefixes are just those that Python read in the `--keep` options. If Python refuses one, or it's a dashed range, no list is printed. Two are refused as overlapping only if they differ and share an address.
+- The kept prefixes are just those that Python read in the `--keep` options. If Python refuses one, or it's a dashed range, no list is printed. Two kept prefixes are refused as overlapping only if they differ and share an address.
 
 **Choosing** (`squeeze` in src/allowlist.stet)
 - Every wanted address is covered and no forbidden one is, and the list is within every limit.
 - Each entry is a prefix with an allowed length and no stray host bits, and no two overlap.
 - Each kept prefix is in the list exactly once, and no other entry overlaps it.
 - The count of extra addresses is exact, for each entry and in total.
-- No list on those terms lets in fewer, and no shorter one lets in as few.
-- One more entry saves just the number that's given in one of the families, and no more in either.
+- No list on those terms lets in fewer extra addresses, and no shorter one lets in as few.
+- The saving from one more entry is exact, with that entry going to whichever family saves more.
 - The limits are refused only if no list meets them. Each number that's then given is the smallest that works for its limit, and there's a list once each is raised to its number.
 
 **Printing** (src/report.stet, src/prefixes.stet and src/main.stet)
@@ -120,10 +123,10 @@ The proofs run from the files' bytes to the printed text, except for what Python
 
 ## What's only tested
 - What Python makes of a line, which includes refusing stray host bits. The tests compare it with a separate parser, on a stray bit in each position for each length, netmask and host mask, and on thousands of typos.
-- Reading the command line, so which files count as wanted or forbidden, that a name straight after `--forbid FILE` is refused, and what the limits, the allowed lengths and the `--keep` options are.
-- That `--keep` accepts every spelling of an address or a prefix that a file does.
+- Reading the command line: which files count as wanted or forbidden, and what the limits, the allowed lengths and the `--keep` options are. That includes allowing every length by default, and refusing a name straight after `--forbid FILE`.
+- That a valid `--keep` is accepted at all, in any spelling, and that a run with no `--keep` gets past that check. The proofs say what happens once it's accepted.
 - The messages on standard error, including the files and lines that they name, their order, which of several faults is reported, and which of the exit codes 1, 2 and 3 a failure gets.
-- That a wanted address with no usable entry is always noticed, and that the lowest is named. It's proved that no list is printed if there is one.
+- That you're told when every allowed entry for a wanted address holds a forbidden one, and that the lowest such address is named. It's proved that no list is printed then.
 - That a run finishes without a panic. The proofs are about the runs that do.
 
 Python runs in a sandbox, and the shape of its answers is checked on every call: there's one for each line, and a range's ends are in order and of one family. The search also checks on every call that it can trace its best count back to a list, and would panic if it couldn't.
