@@ -383,6 +383,48 @@ test "bad lines are refused, whether they're wanted or forbidden" with scenarios
   with_tool(() => { expect run_command(arguments) == refusal(2, messages) })
 }
 
+fn break_message(line: Str) -> Text {
+  "{line}: the comment has a character that can look like a line break"
+}
+
+test "a comment can't hide a forbidden range behind what looks like a line break" with scenarios {
+  character = each("\u{2028}", "\u{c}")
+  with_tool(() => {
+    write_file("wanted", "10.0.0.0/22\n")
+    write_file("banned", "# ban{character}10.0.0.1\n")
+    expect run_command("wanted --forbid banned --limit 1")
+      == refusal(2, [break_message("banned:1")])
+  })
+}
+
+test "such a comment is a bad line in a wanted file too, in order among the others" with scenarios {
+  stray = "wanted:1: 10.0.0.1/24 has stray host bits (its network is 10.0.0.0/24)"
+  with_tool(() => {
+    write_file("wanted", "10.0.0.0/24\n\u{c}\n10.0.2.0/24 # old\u{c}10.0.4.0/24\n")
+    expect run_command("wanted --limit 5") == refusal(2, [break_message("wanted:3")])
+
+    write_file("wanted", "10.0.0.1/24\r\n10.0.2.0/24\r\n# offices\u{85}\r\n")
+    expect run_command("wanted --limit 5") == refusal(2, [stray, break_message("wanted:3")])
+  })
+}
+
+test "other comments are accepted, and so is a form feed outside one" with scenarios {
+  expected = """
+    10.0.0.0/22         # 512 extra addresses
+    # 1 entry (limit 1), 512 extra addresses in all.
+    # One more entry would save 512 extra addresses.
+
+    """
+  with_tool(() => {
+    write_file(
+      "wanted",
+      "\u{c}# Åre office…\n10.0.0.0/24\t#\tfirst floor\n\u{c}\n10.0.2.0/24\u{c}# second floor\n",
+    )
+    write_file("banned", "# was 10.0.1.0/24\n")
+    expect run_command("wanted --forbid banned --limit 1") == CommandResult { stdout: expected }
+  })
+}
+
 test "a missing file isn't taken for an empty one" with scenarios {
   arguments = each(
     "nowhere -n 9",
