@@ -58,6 +58,11 @@ claim before io.write_stdout(_) {
   every io.read(_, _) returned contents { not ranges.is_empty_file(contents) }
 }
 
+// Nor if a comment in any file has a character that can look like a line break.
+claim before io.write_stdout(_) {
+  every io.read(_, _) returned contents { not ranges.has_false_break_in_file(contents) }
+}
+
 claim never uses Stdout except [io.write_stdout, cli.read, cli.report]
 
 // The text reports what `squeeze` made of these options' files, with their limits.

@@ -33,9 +33,30 @@ pub spec fn said_in(text: [u8]) -> List<List<u8>> {
   text.split_where(byte => ends_line(byte)).flat_map(line => said_on(line))
 }
 
-pub spec fn said_in_file(contents: [u8]) -> List<List<u8>> {
+pub spec fn text_of(contents: [u8]) -> [u8] {
   text = contents.utf8_lossy().bytes
-  said_in(if text.starts_with(byte_order_mark) { text[byte_order_mark.size..] } else { text })
+  if text.starts_with(byte_order_mark) { text[byte_order_mark.size..] } else { text }
+}
+
+pub spec fn said_in_file(contents: [u8]) -> List<List<u8>> { said_in(text_of(contents)) }
+
+// The line's comment has a character that ends no line here, but that an editor may show as if it
+// did.
+pub spec fn has_false_break_on(line: [u8]) -> Bool {
+  line.cut('#').1 is some(comment)
+    and (comment.contains("\u{b}")
+      or comment.contains("\u{c}")
+      or comment.contains("\u{85}")
+      or comment.contains("\u{2028}")
+      or comment.contains("\u{2029}"))
+}
+
+pub spec fn has_false_break_in(text: [u8]) -> Bool {
+  any line in text.split_where(byte => ends_line(byte)) { has_false_break_on(line) }
+}
+
+pub spec fn has_false_break_in_file(contents: [u8]) -> Bool {
+  has_false_break_in(text_of(contents))
 }
 
 // Apart from a byte-order mark, the file has nothing but blank lines, or nothing at all.

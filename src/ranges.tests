@@ -47,6 +47,75 @@ test "comments, blank lines and any kind of line end hide no range" {
   expect read(concat(["::1 # caf", [0xe9], end, "::2"])) == ["::1", "::2"]
 }
 
+const break_reason = "the comment has a character that can look like a line break"
+
+test "just five characters make a comment bad" {
+  characters = List
+    .filled_by(0x3000, code => Char.of(u32(code)) else panic("it's no surrogate"))
+    .filter(character => character is not '\n' | '\r')
+  line_numbers = "\u{b}\u{c}\u{85}\u{2028}\u{2029}".char_list()
+    .map(character => (characters.find(character) else panic("it's below U+3000")) + 1)
+  expect read(characters.map(character => "#{character}").join("\n"))
+    == line_numbers.map(number => "f:{number}: {break_reason}")
+}
+
+test "outside a comment, only a form feed counts as a space" {
+  character = each("\u{b}", "\u{85}", "\u{2028}", "\u{2029}")
+  expect read("\u{c}::1\u{c}# desk") == ["::1"]
+  expect read("::1{character}# desk")
+    == ["f:1: ::1{character} isn't an address, a prefix or a range"]
+}
+
+// Something that a comment may hold. The harmless ones share bytes with the others.
+table Piece           | written: [u8] | is_break: Bool = false {
+  vertical_tab        | "\u{b}"       | true
+  form_feed           | "\u{c}"       | true
+  next_line           | "\u{85}"      | true
+  line_separator      | "\u{2028}"    | true
+  paragraph_separator | "\u{2029}"    | true
+  address             | " 10.0.0.1"
+  hash                | "#"
+  a_with_ring         | "Å"
+  ellipsis            | "…"
+  lone_byte           | [0x85]
+  cut_short           | [0xe2, 0x80]
+}
+
+table Start | written: Str {
+  nothing   | ""
+  spaces    | " \u{c}"
+  range     | "::1\u{c}"
+  typo      | "ten "
+}
+
+type Comment = List<Piece> where it.size <= 3
+data Drawn { start: Start, comment: Comment? }
+
+test "each bad comment is reported once, in order, and any other changes nothing" (
+  lines: List<Drawn>,
+) {
+  (mark, end) = each(("", "\n"), ("\u{feff}", "\r\n"), ("", "\r"))
+  var contents = copy mark.bytes, found = List<Text>(), messages = List<Text>()
+  for at, line in lines {
+    if at > 0 { contents.extend(end) }
+    contents.extend(line.start.written)
+    if line.comment is some(pieces) {
+      contents.push('#')
+      for piece in pieces { contents.extend(piece.written) }
+    }
+
+    if line.comment is some(pieces) and pieces.any(piece => piece.is_break) {
+      messages.push("f:{at + 1}: {break_reason}")
+    } else if line.start == :typo {
+      messages.push("f:{at + 1}: ten isn't an address, a prefix or a range")
+    } else if line.start == :range {
+      found.push("::1")
+    }
+  }
+
+  expect read(contents) == if messages.is_empty() { found } else { messages }
+}
+
 test "only a file's first character may be a byte-order mark" {
   expect read("\u{feff}\u{feff}::1") == ["f:1: \u{feff}::1 isn't an address, a prefix or a range"]
 }
