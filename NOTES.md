@@ -12,9 +12,10 @@
 6. Once my command line and files are accepted, I'm refused only if no list would do, and each limit that I'm then given is the smallest that works.
 7. A line that isn't a range, such as a prefix with stray host bits, is refused. It's never skipped or rounded.
 8. I never get a list if any file that I named is empty.
-9. A file that has only comments and blank lines, with at least one comment, is accepted and changes nothing in the list.
+9. A file that has only comments and blank lines, with at least one comment, is accepted and changes nothing in the list, unless rule 12 refuses it.
 10. A file that I name straight after `--forbid FILE` is never taken as wanted.
 11. Every list that's printed has each of my kept entries exactly once, and no other entry overlaps one.
+12. I never get a list if a comment in any of my files holds a vertical tab, a form feed, U+0085, U+2028 or U+2029.
 
 ## Other rules
 - An IPv6 address counts for as much as an IPv4 one, and both families share `--limit`. A family's own limit caps its entries, and reserves none for it.
@@ -34,6 +35,7 @@
 - If a limit or a list of lengths is given twice, the last one counts, and the earlier one isn't checked.
 - A length is plain digits. It may have leading zeros, but no sign or spaces.
 - If the wanted files have only comments and nothing is kept, the list is empty and the exit code is 0, even with a limit of 0.
-- A line ends at LF, CR LF or a lone CR, so a comment runs on past a form feed or a Unicode line separator. One byte-order mark at the start of a file is ignored, and a comment needn't be UTF-8.
+- A line ends only at LF, CR LF or a lone CR. One byte-order mark at the start of a file is ignored, and a comment needn't be UTF-8.
+- A line that rule 12 refuses is reported for its comment alone, even if its range is bad too.
 - A blank line may have spaces, tabs and form feeds. One with any other space, such as a no-break space, is a bad line.
 - A refusal goes to standard error, and prints nothing on standard output.

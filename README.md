@@ -23,6 +23,8 @@ A file has one range on each line: an address, a prefix or `FIRST-LAST`. A `#` s
 
 An empty file or pipe is refused, whether it's wanted or forbidden, since that's what a failed download leaves. It's empty if it has nothing but blank lines, apart from a byte-order mark. If you have nothing to list yet, put a comment in it, even a bare `#`. **A download that's cut off partway can't be told from a shorter list,** so check that it finished.
 
+A line is refused if its comment holds a vertical tab, a form feed, U+0085, U+2028 or U+2029. Some editors show those as line breaks, so a range that follows one would seem to count.
+
 **`::ffff:10.0.0.1` and `10.0.0.1` are different addresses here,** so forbidding one doesn't forbid the other. A wide IPv6 entry can hold IPv4 addresses in that form, and `::/2` holds them all. If your vendor treats the two as the same, forbid both.
 
 | Exit code | Meaning |
@@ -98,12 +100,12 @@ The proofs run from the files' bytes to the printed text, except for what Python
 **Reading** (src/main.stet, src/ranges.stet, src/kept.stet and src/policy.stet)
 - Before a list is printed, every file that's named is read, and Python is given every line that isn't blank or just a comment.
 - The wanted addresses are just those that Python read in the wanted files, and likewise the forbidden ones.
-- If a file can't be read, or is empty, or Python refuses one of its lines, no list is printed.
+- If a file can't be read, or is empty, or has a comment with one of the five characters that can look like a line break, or Python refuses one of its lines, no list is printed.
 - Apart from that, the files are refused only if:
   - an address is both wanted and forbidden,
   - every allowed entry for some wanted address holds a forbidden one, or
   - a kept prefix holds a forbidden address, or has a length that isn't allowed.
-- A file of only comments and blank lines is accepted if it has at least one comment, and it adds no address.
+- A file of only comments and blank lines is accepted if it has at least one comment and none holds one of those characters. It adds no address.
 - The kept prefixes are just those that Python read in the `--keep` options. If Python refuses one, or it's a dashed range, no list is printed. Two kept prefixes are refused as overlapping only if they differ and share an address.
 
 **Choosing** (`squeeze` in src/allowlist.stet)

@@ -155,6 +155,10 @@ fn read_file(file: cli.File) -> List<Range> {
     }
   }
 
+  claim if succeeds {
+    every io.read(_, _) returned contents { not ranges.has_false_break_in_file(contents) }
+  }
+
   // It's refused only if it can't be read, is empty or has a bad line.
   claim before ranges.parse(_, contents) { io.read returned contents }
   claim fails
@@ -163,10 +167,15 @@ fn read_file(file: cli.File) -> List<Range> {
       or any io.read(_, _) returned contents { ranges.is_empty_file(contents) })
   claim if fails Failure { reason, .. } { reason == :bad_input }
 
-  // A file of only comments and blank lines adds nothing, and needs a comment to be accepted.
+  // A file of only comments and blank lines adds nothing. It's accepted if it has a comment, and
+  // none that's bad.
   claim every io.read(_, _) returned contents {
     if ranges.said_in_file(contents).size == 0 {
-      if contents.has('#') { succeeds and result.is_empty() } else { fails }
+      if contents.has('#') and not ranges.has_false_break_in_file(contents) {
+        succeeds and result.is_empty()
+      } else {
+        fails
+      }
     }
   }
 
@@ -180,7 +189,7 @@ fn read_file(file: cli.File) -> List<Range> {
   }
 
   ranges.parse(file.text(), contents) catch BadLines { lines } {
-    fail Failure { reason: :bad_input, messages: lines.map(bad => "{bad.line} {bad.reason}") }
+    fail Failure { reason: :bad_input, messages: lines.map(bad => "{bad}") }
   }
 }
 

@@ -7,8 +7,9 @@ import ./wide { Wide }
 
 part proofs/ranges
 
-// A line that says something, without its comment or the spaces around it.
-pub data Line { file: Text, number: Int, text: Text }
+// A line that says something, or whose comment has a false break. The text leaves out the comment,
+// and the spaces around the rest.
+pub data Line { file: Text, number: Int, text: Text, has_false_break: Bool }
 
 pub Line is Shown {
   fn text(self) -> Text { "{@file}:{@number}: {@text}" }
@@ -18,7 +19,21 @@ pub data Range { line: Line, span: Span }
 pub data BadLine { line: Line, reason: Text }
 pub data BadLines { lines: List<BadLine> }
 
+pub BadLine is Shown {
+  fn text(self) -> Text {
+    if @line.has_false_break {
+      "{@line.file}:{@line.number}: {@reason}"
+    } else {
+      "{@line} {@reason}"
+    }
+  }
+}
+
 const byte_order_mark = "\u{feff}"
+
+// These end no line here, but an editor may show them as if they did. A range that follows one in a
+// comment would then seem to count.
+const false_breaks: List<Text> = ["\u{b}", "\u{c}", "\u{85}", "\u{2028}", "\u{2029}"]
 
 // What a line says, which is nothing if it's blank or just a comment.
 pub spec fn said_on(line: [u8]) -> List<List<u8>> {
@@ -40,8 +55,7 @@ pub spec fn text_of(contents: [u8]) -> [u8] {
 
 pub spec fn said_in_file(contents: [u8]) -> List<List<u8>> { said_in(text_of(contents)) }
 
-// The line's comment has a character that ends no line here, but that an editor may show as if it
-// did.
+// The line's comment has a character that can look like a line break.
 pub spec fn has_false_break_on(line: [u8]) -> Bool {
   line.cut('#').1 is some(comment)
     and (comment.contains("\u{b}")
@@ -71,9 +85,17 @@ pub fn is_empty(contents: [u8]) -> Bool {
   (contents.strip_prefix(byte_order_mark) else contents).trim().is_empty()
 }
 
+spec fn said_by(lines: [Line]) -> List<List<u8>> {
+  lines.map(line => line.text.bytes).filter(text => text.size > 0)
+}
+
 fn lines_of(file: Str, contents: [u8]) -> List<Line> {
   // No line is skipped or changed, however it ends.
-  claim result.map(line => line.text.bytes) == said_in_file(contents)
+  claim result.any(line => line.has_false_break) == has_false_break_in_file(contents)
+  claim said_by(result) == said_in_file(contents)
+  claim if not has_false_break_in_file(contents) {
+    result.map(line => line.text.bytes) == said_in_file(contents)
+  }
 
   // A lone CR ends a line too, or a comment could hide the ranges after it.
   decoded = contents.utf8_lossy()
@@ -86,12 +108,22 @@ fn lines_of(file: Str, contents: [u8]) -> List<Line> {
   all_lines = text.split('\n').list()
   var lines = List<Line>()
   for index, line in all_lines {
-    invariant lines.map(done => done.text.bytes)
-      == all_lines[..index].flat_map(done => said_on(done))
+    invariant lines.any(done => done.has_false_break)
+      == any done in all_lines[..index] { has_false_break_on(done) }
+    invariant said_by(lines) == all_lines[..index].flat_map(done => said_on(done))
+    invariant every done in lines { done.has_false_break or done.text.size > 0 }
 
-    written = line.cut('#').0.trim()
-    if not written.is_empty() { lines.push(Line { file, number: index + 1, text: written }) }
+    (before, after) = line.cut('#')
+    written = before.trim()
+    has_false_break = after is some(comment) and false_breaks.any(each => comment.contains(each))
+    if has_false_break or not written.is_empty() {
+      lines.push(Line { file, number: index + 1, text: written, has_false_break })
+    }
   }
+
+  prove said_by(lines) == said_in(text)
+  prove said_in(text) == said_in(unmarked)
+  prove unmarked == text_of(contents)
 
   lines
 }
@@ -132,20 +164,32 @@ pub spec fn is_parse_of(found: [Range], contents: [u8]) -> Bool {
   }
 }
 
-// Returns a range for every line, or fails with all the lines that aren't one.
+// The bad line is one with this text, and has Python's reason unless its comment is at fault.
+spec fn BadLine.reports(self, text: [u8], reason: [u8]) -> Bool {
+  @line.text == text and (@line.has_false_break or @reason == reason)
+}
+
+// Returns a range for every line, or fails with all the bad lines.
 pub fn parse(file: Str, contents: [u8]) -> List<Range> {
   claim Notation.read_all.calls.size == 1
-  claim if succeeds { is_parse_of(result, contents) }
+  claim if succeeds {
+    is_parse_of(result, contents) and not has_false_break_in_file(contents)
+  }
 
-  // A file is refused only if Python refused a line, and each such line is reported.
+  // A file is refused only if a comment has a false break or Python refused a line, and each line
+  // that Python refused is reported.
   claim if fails BadLines { lines } {
     lines.size > 0
+      and lines.any(bad => bad.line.has_false_break) == has_false_break_in_file(contents)
       and any Notation.read_all(texts) returned readings {
-        texts == said_in_file(contents)
-          and lines.size == readings.count(reading => reading is :refused(_))
+        texts.map(text => text.bytes).filter(text => text.size > 0) == said_in_file(contents)
+          and (if not has_false_break_in_file(contents) {
+            texts == said_in_file(contents)
+              and lines.size == readings.count(reading => reading is :refused(_))
+          })
           and every at, reading in readings {
             if reading is :refused(reason) {
-              any bad in lines { bad.line.text == texts[at] and bad.reason == reason }
+              any bad in lines { bad.reports(texts[at], reason) }
             }
           }
       }
@@ -155,13 +199,19 @@ pub fn parse(file: Str, contents: [u8]) -> List<Range> {
   texts = lines.map(line => line.text)
   readings = Notation.read_all(texts)
 
+  spec all_lines = lines
   var ranges = List<Range>(), bad_lines = List<BadLine>()
   for at, line in take lines {
     invariant ranges.size + bad_lines.size == at
-    invariant bad_lines.size == readings[..at].count(reading => reading is :refused(_))
+    invariant bad_lines.any(bad => bad.line.has_false_break)
+      == all_lines[..at].any(done => done.has_false_break)
+    invariant if not has_false_break_in_file(contents) {
+      bad_lines.size == readings[..at].count(reading => reading is :refused(_))
+    }
+
     invariant every done in 0..at {
       if readings[done] is :refused(reason) {
-        any bad in bad_lines { bad.line.text == texts[done] and bad.reason == reason }
+        any bad in bad_lines { bad.reports(texts[done], reason) }
       }
     }
 
@@ -169,6 +219,12 @@ pub fn parse(file: Str, contents: [u8]) -> List<Range> {
       every done, range in ranges {
         range.line.text == texts[done] and is_read_as(readings[done], range.span)
       }
+    }
+
+    if line.has_false_break {
+      reason = "the comment has a character that can look like a line break"
+      bad_lines.push(BadLine { line, reason })
+      continue
     }
 
     match readings[at] {

@@ -1,5 +1,5 @@
 fn read(contents: [u8]) -> List<Text> {
-  ranges = parse("f", contents) catch e { return e.lines.map(bad => "{bad.line} {bad.reason}") }
+  ranges = parse("f", contents) catch e { return e.lines.map(bad => "{bad}") }
   ranges.map(range => dashed(range.span))
 }
 

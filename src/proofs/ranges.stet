@@ -17,6 +17,8 @@ proof fn split_at_line_end(before: [u8], end: u8, after: [u8]) {
 pub proof fn said_around(before: [u8], end: u8, after: [u8]) {
   require ends_line(end)
   claim said_in(before + [end] + after) == said_in(before) + said_in(after)
+  claim has_false_break_in(before + [end] + after)
+    == (has_false_break_in(before) or has_false_break_in(after))
 
   split_at_line_end(before, end, after)
 }
@@ -24,11 +26,13 @@ pub proof fn said_around(before: [u8], end: u8, after: [u8]) {
 pub proof fn said_in_one_line(line: [u8]) {
   require every byte in line { not ends_line(byte) }
   claim said_in(line) == said_on(line)
+  claim has_false_break_in(line) == has_false_break_on(line)
 }
 
 proof fn line_ends_are_alike(text: [u8], end: [u8]) {
   require end == "\r\n" or end == "\r"
   claim said_in(text.replace(end, "\n")) == said_in(text)
+  claim has_false_break_in(text.replace(end, "\n")) == has_false_break_in(text)
   decreases text.size
 
   if text.find_bytes(end) is some(at) {
@@ -48,6 +52,7 @@ proof fn line_ends_are_alike(text: [u8], end: [u8]) {
 proof fn said_in_parts(text: [u8]) {
   require not text.has('\r')
   claim said_in(text) == text.parts('\n').flat_map(line => said_on(line))
+  claim has_false_break_in(text) == any line in text.parts('\n') { has_false_break_on(line) }
 
   split_is_parts(text)
 }
