@@ -21,6 +21,12 @@ A file has one range on each line: an address, a prefix or `FIRST-LAST`. A `#` s
 
 `--show-extra` also lists the extra addresses under each entry. You can name several wanted files, and repeat `--forbid`. Each `--forbid` takes just one file, and **a file name straight after `--forbid FILE` is always refused,** however the option is spelled. So `--forbid banned/*` is refused if the pattern matches several, and so is `--forbid banned wanted`. Name the wanted files first, after another option, or after `--`.
 
+**Don't join files with `cat`.** If one ends in a comment with no newline, the next one's first line becomes part of that comment. That can't be told from an ordinary comment, so the range is lost with no warning. To forbid every file in a folder, give each its own `--forbid`:
+
+    $ bash -O dotglob -c 'files=(banned/*); out/allowlist wanted.txt --limit 3 "${files[@]/#/--forbid=}"'
+
+That includes hidden files, and names with spaces. It's refused if the folder is missing or empty, or has a folder inside it.
+
 An empty file or pipe is refused, whether it's wanted or forbidden, since that's what a failed download leaves. It's empty if it has nothing but blank lines, apart from a byte-order mark. If you have nothing to list yet, put a comment in it, even a bare `#`. **A download that's cut off partway can't be told from a shorter list,** so check that it finished.
 
 A line is refused if its comment holds a vertical tab, a form feed, U+0085, U+2028 or U+2029. Some editors show those as line breaks, so a range that follows one would seem to count.

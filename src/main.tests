@@ -425,6 +425,18 @@ test "other comments are accepted, and so is a form feed outside one" with scena
   })
 }
 
+test "a range that's joined to the end of a comment is part of that comment" with scenarios {
+  (first, second) = ("203.0.113.0/24 # old", "10.0.1.0/24\n")
+  with_tool(() => {
+    write_file("first", first)
+    write_file("second", second)
+    write_file("joined", first + second)
+    expect run_command("offices -n 1 -f joined").stdout.starts_with("10.0.0.0/22 ")
+    expect run_command("offices -n 1 -f first -f second")
+      == refusal(1, ["a limit of 1 can't be met; the smallest limit that works is 2"])
+  })
+}
+
 test "a missing file isn't taken for an empty one" with scenarios {
   arguments = each(
     "nowhere -n 9",

@@ -45,6 +45,23 @@ expect_text err 'is wanted or forbidden'
 expect_exit 2 "$PROGRAM" --limit 9 --forbid banned/*
 expect_text err 'is wanted or forbidden'
 
+# README.md's command for forbidding every file in a folder.
+forbid_folder() {
+  bash -O dotglob -c 'files=(banned/*); "$PROGRAM" wanted --limit 2 "${files[@]/#/--forbid=}"'
+}
+
+rm banned/*
+expect_exit 2 forbid_folder
+printf '203.0.113.0/24 # old' > banned/a
+expect_exit 0 forbid_folder
+for name in b .hidden '-two words *'; do
+  cp forbidden "banned/$name"
+  expect_exit 1 forbid_folder
+  rm "banned/$name"
+done
+mkdir banned/more
+expect_exit 2 forbid_folder
+
 # A download that fails leaves an empty pipe, and so does naming one pipe twice.
 true | expect_exit 2 "$PROGRAM" wanted --limit 2 --forbid /dev/stdin
 expect_text err '/dev/stdin: the file is empty'
