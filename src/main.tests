@@ -572,6 +572,58 @@ test "a wrong command line exits with 2" with scenarios {
   })
 }
 
+fn repeat_message(option: Str) -> Text { "{option} was given twice (see --help)" }
+
+test "a second limit or list of lengths doesn't replace the first" with scenarios {
+  (wanted, arguments, option) = each(
+    ("10.0.0.0/22\n", "wanted --limit 4 --v4-lengths 24 --v4-lengths 8", "--v4-lengths"),
+    ("10.0.0.0/24\n10.0.2.0/24\n10.0.4.0/24\n10.0.6.0/24\n", "-n1 wanted --limit=4", "--limit"),
+  )
+  with_tool(() => {
+    write_file("wanted", wanted)
+    expect run_command(arguments) == refusal(2, [repeat_message(option)])
+  })
+}
+
+test "a repeat is refused in any spelling and with any value, ahead of any file" with scenarios {
+  option = each("--limit", "--v4-limit", "--v6-limit", "--v4-lengths", "--v6-lengths")
+  var spellings: List<Text> = ["{option} ", "{option}="]
+  if option == "--limit" { spellings += ["-n ", "-n"] }
+  (first, second) = (each(spellings), each(spellings))
+  value = each("24", "8", "bad")
+  limit = if option == "--limit" { "" } else { " -n 9" }
+  with_tool(() => {
+    expect run_command("{first}{value} nowhere{limit} {second}24")
+      == refusal(2, [repeat_message(option)])
+  })
+}
+
+test "the other options may be repeated" with scenarios {
+  options = "-f guests --keep ::1 --show-extra"
+  with_tool(() => {
+    result = run_command("offices hosts -n 4 {options} {options}")
+    expect result.exit_code == 0 and result == run_command("offices hosts -n 4 {options}")
+  })
+}
+
+test "each limit and list may be given once, and a file after -- is no repeat" with scenarios {
+  expected = """
+    10.0.0.0/24         # 0 extra addresses
+    10.0.1.0/24         # 0 extra addresses
+    2001:db8::/64       # 0 extra addresses
+    # IPv4: 2 entries (limit 2), 0 extra addresses.
+    # IPv6: 1 entry (limit 2), 0 extra addresses.
+    # 3 entries (limit 4), 0 extra addresses in all.
+    # One more entry would save 0 extra addresses.
+
+    """
+  options = "-n 4 --v4-limit 2 --v6-limit 2 --v4-lengths 24 --v6-lengths 64"
+  with_tool(() => {
+    write_file("--limit=9", "10.0.0.0/23\n2001:db8::/64\n")
+    expect run_command("{options} -- --limit=9") == CommandResult { stdout: expected }
+  })
+}
+
 fn unclear_message(file: Str) -> Text {
   "can't tell if {file} is wanted or forbidden. Give each forbidden file its own"
     + " --forbid, and name the wanted files first or after -- (see --help)"
