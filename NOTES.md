@@ -16,6 +16,7 @@
 10. A file that I name straight after `--forbid FILE` is never taken as wanted.
 11. Every list that's printed has each of my kept entries exactly once, and no other entry overlaps one.
 12. I never get a list if a comment in any of my files holds a vertical tab, a form feed, U+0085, U+2028 or U+2029.
+13. No limit or list of lengths that I gave is ever ignored. The list meets each one, or I'm refused.
 
 ## Other rules
 - An IPv6 address counts for as much as an IPv4 one, and both families share `--limit`. A family's own limit caps its entries, and reserves none for it.
@@ -32,7 +33,7 @@
 - After a conflict comes a wanted address whose every allowed entry holds a forbidden one. The message is about the lowest such address, and the lowest forbidden one in its narrowest allowed entry, and names the first line that has each.
 - Next comes the lowest kept prefix whose length isn't allowed or that holds a forbidden address. If both are wrong, the message is about its length. Otherwise it names the first line that has its lowest forbidden address.
 - Last, each limit that's too small gets a line: IPv4's, IPv6's, then `--limit`. Raising each to its number gives a list.
-- If a limit or a list of lengths is given twice, the last one counts, and the earlier one isn't checked.
+- A repeated limit or list of lengths is refused before either value is checked, and before any file is read.
 - A length is plain digits. It may have leading zeros, but no sign or spaces.
 - If the wanted files have only comments and nothing is kept, the list is empty and the exit code is 0, even with a limit of 0.
 - A line ends only at LF, CR LF or a lone CR. One byte-order mark at the start of a file is ignored, and a comment needn't be UTF-8.

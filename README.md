@@ -43,7 +43,7 @@ A line is refused if its comment holds a vertical tab, a form feed, U+0085, U+20
 | 102 | Memory ran out. |
 
 ## Fitting a vendor's rules
-These options work in any combination. `--limit` is still required, and caps the whole list.
+These options work in any combination. `--limit` is still required, and caps the whole list. Each limit and each list of lengths may be given only once. A repeat is refused with exit code 2, even if it has the same value.
 
 | Option | Meaning |
 |-|-|
@@ -131,7 +131,7 @@ The proofs run from the files' bytes to the printed text, except for what Python
 
 ## What's only tested
 - What Python makes of a line, which includes refusing stray host bits. The tests compare it with a separate parser, on a stray bit in each position for each length, netmask and host mask, and on thousands of typos.
-- Reading the command line: which files count as wanted or forbidden, and what the limits, the allowed lengths and the `--keep` options are. That includes allowing every length by default, and refusing a name straight after `--forbid FILE`.
+- Reading the command line: which files count as wanted or forbidden, and what the limits, the allowed lengths and the `--keep` options are. That includes allowing every length by default, refusing a repeated limit or list of lengths, and refusing a name straight after `--forbid FILE`.
 - That a valid `--keep` is accepted at all, in any spelling, and that a run with no `--keep` gets past that check. The proofs say what happens once it's accepted.
 - The messages on standard error, including the files and lines that they name, their order, which of several faults is reported, and which of the exit codes 1, 2 and 3 a failure gets.
 - That you're told when every allowed entry for a wanted address holds a forbidden one, and that the lowest such address is named. It's proved that no list is printed then.

@@ -110,7 +110,7 @@ fn operand_after_forbid(arguments: [Text]) -> Text? {
 fn read_options() -> Options {
   claim if succeeds { cli.read<Options> returned result }
 
-  options = cli.read<Options>("allowlist")
+  options = cli.read<Options>("allowlist", reject_repeats: true)
 
   // `--forbid banned/*` would forbid one file and let the others in.
   arguments: List<Text> = Env.args().map(argument => "{argument}")

@@ -97,10 +97,9 @@ test "a family's limit leaves the rest of the entries to the other" with scenari
     # One more entry would save 36,893,488,147,419,103,232 extra addresses.
 
     """
-  earlier = each("", " --v6-limit 2")
   with_tool(() => {
     write_file("wanted", "10.0.0.0/24\n192.0.2.0/24\n2001:db8::/64\n2001:db8:0:2::/64\n")
-    expect run_command("wanted -n 3{earlier} --v6-limit 1") == CommandResult { stdout: expected }
+    expect run_command("wanted -n 3 --v6-limit 1") == CommandResult { stdout: expected }
   })
 }
 
@@ -160,7 +159,7 @@ test "a wanted range is split or widened to an allowed length" with scenarios {
     # One more entry would save 512 extra addresses.
 
     """
-  earlier = each("", " --v4-lengths 32", " --v6-lengths 0")
+  earlier = each("", " --v6-lengths 0")
   with_tool(() => {
     write_file("wanted", "10.0.0.0/15\n10.4.0.0/24\n10.4.2.7\n")
     expect run_command("wanted -n 3{earlier} --v4-lengths 16-24,8 --show-extra")
@@ -714,7 +713,7 @@ test "however the files are named, the list has the wanted ones and no other" (
   // The wanted file may come between the others, or after --, or be left out.
   place = each("between", "after --", "left out")
   var parts = if place == "between" { before + [Part.wanted] + after } else { before + after }
-  parts.insert(each(0, before.size, parts.size), :limit)
+  if not parts.has(:limit) { parts.insert(each(0, before.size, parts.size), :limit) }
   unclear = first_unclear(parts)
   if place == "after --" { parts.push(:wanted) }
   wanted = List.filled_by(parts.size, at => at).filter(at => parts[at] == :wanted)
@@ -723,7 +722,9 @@ test "however the files are named, the list has the wanted ones and no other" (
     var words = List.filled_by(parts.size, at => write_part(at, parts[at]))
     if place == "after --" { words.insert(words.size - 1, "--") }
     result = run_command(words.join(" "))
-    if unclear is some(name) {
+    if parts.count(part => part == :limit) > 1 {
+      expect result == refusal(2, [repeat_message("--limit")])
+    } else if unclear is some(name) {
       expect result == refusal(2, [unclear_message(name)])
     } else {
       listed = entries_in(result.stdout).map(entry => "{entry}")
