@@ -78,5 +78,10 @@ expect_text err 'stray:1: 10.0.0.1/24 has stray host bits'
 awk 'BEGIN { for (i = 0; i < 3000; i++) print i % 199 "." i % 251 "." i % 241 ".0/" 24 + i % 8 }' > many
 expect_exit 0 timeout 30 "$PROGRAM" many --limit 1000 --v4-lengths 0,8,16,32
 
+# STET_FOREIGN_MB limits Python's process alone, so Python is the one that runs out of memory.
+awk 'BEGIN { for (i = 0; i < 300000; i++) print "10.0.0.0/8" }' > repeats
+expect_exit 102 env STET_FOREIGN_MB=110 "$PROGRAM" repeats --limit 1
+diff /dev/null out
+
 expect_exit 0 "$PROGRAM" --help
 expect_text out usage
