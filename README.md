@@ -39,8 +39,8 @@ A line is refused if its comment holds a vertical tab, a form feed, U+0085, U+20
 | 1 | A limit is too small, an address is both wanted and forbidden, every allowed entry for a wanted address holds a forbidden one, or a kept prefix holds one or has a length that isn't allowed. |
 | 2 | An option, a file or a line is wrong, a file is empty, or the folder beside the command is missing. |
 | 3 | The output couldn't be written in full. |
-| 101 | The command crashed, or its Python process was killed. |
-| 102 | Memory ran out. |
+| 101 | The command crashed, or its Python process was killed or broke down. A lack of memory can be behind that, as when the system kills a process to free some. |
+| 102 | Memory ran out, in the command or in its Python process. No list is printed. |
 
 ## Fitting a vendor's rules
 These options work in any combination. `--limit` is still required, and caps the whole list. Each limit and each list of lengths may be given only once. A repeat is refused with exit code 2, even if it has the same value.
@@ -135,6 +135,7 @@ The proofs run from the files' bytes to the printed text, except for what Python
 - That a valid `--keep` is accepted at all, in any spelling, and that a run with no `--keep` gets past that check. The proofs say what happens once it's accepted.
 - The messages on standard error, including the files and lines that they name, their order, which of several faults is reported, and which of the exit codes 1, 2 and 3 a failure gets.
 - That you're told when every allowed entry for a wanted address holds a forbidden one, and that the lowest such address is named. It's proved that no list is printed then.
+- That running out of memory in Python gives exit code 102.
 - That a run finishes without a panic. The proofs are about the runs that do.
 
 Python runs in a sandbox, and the shape of its answers is checked on every call: there's one for each line, and a range's ends are in order and of one family. The search also checks on every call that it can trace its best count back to a list, and would panic if it couldn't.

@@ -1,4 +1,5 @@
 // Asks Python's ipaddress what a written range means. notation.py answers the port.
+import glue
 
 // An address in network byte order.
 pub type Packed = List<u8> where it.size == 4 or it.size == 16
@@ -10,6 +11,17 @@ pub type Reading = range(Bounds) | refused(Text)
 
 pub port Notation {
   // Returns a reading for each text, in the same order.
-  read_all(texts: [Text]) readonly -> List<Reading>
-    guarded claim result.size == texts.size
+  read_all(texts: [Text]) readonly -> List<Reading> fails glue.LibraryError
+    guarded claim if succeeds { result.size == texts.size }
+}
+
+// If Python runs out of memory, the command stops as it would if it had run out itself. That's
+// caught here and not in notation.py, since it can also happen as the answer is sent back.
+pub fn ask(texts: [Text]) -> List<Reading> {
+  Notation.read_all(texts) catch e {
+    if e.message.starts_with("MemoryError") { out_of_memory() }
+
+    Log.line("{e}")
+    panic("Python raised an exception")
+  }
 }

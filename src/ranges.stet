@@ -197,7 +197,7 @@ pub fn parse(file: Str, contents: [u8]) -> List<Range> {
 
   lines = lines_of(file, contents)
   texts = lines.map(line => line.text)
-  readings = Notation.read_all(texts)
+  readings = notation.ask(texts)
 
   spec all_lines = lines
   var ranges = List<Range>(), bad_lines = List<BadLine>()
@@ -273,7 +273,7 @@ pub fn parse_prefixes(texts: [Text]) -> List<Prefix> {
 
   if texts.is_empty() { return [] }  // There's no need to wait for Python.
 
-  readings = Notation.read_all(texts)
+  readings = notation.ask(texts)
   var found = List<Prefix>()
   for at, text in texts { found.push(prefix_of(text, readings[at])) }
 
