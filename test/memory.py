@@ -4,7 +4,7 @@ import os
 import subprocess
 
 # In megabytes. The first is enough for Python to start and be handed the lines, but not to read them.
-TOO_LITTLE, ENOUGH = 90, 400
+TOO_LITTLE, ENOUGH = 64, 192
 
 
 def run(arguments, megabytes=None):
@@ -37,5 +37,5 @@ def save(name, text):
     return name
 
 
-check(save("many", "10.0.0.0/8\n" * 300_000), "--limit=1")
-check(save("one", "::1\n"), "--limit=1", "--forbid", save("long", "11." * 2_000_000))
+check(save("many", "10.0.0.0/8\n" * 150_000), "--limit=1")
+check(save("one", "::1\n"), "--limit=1", "--forbid", save("long", "11." * 1_000_000))
