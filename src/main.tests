@@ -331,6 +331,14 @@ test "a bad --keep is refused by name, ahead of any file" with scenarios {
   })
 }
 
+test "a bad --keep isn't told that a range would do" with scenarios {
+  with_tool(() => {
+    write_file("wanted", "10.0.0.0/22\n")
+    expect run_command("wanted --keep 10.0.3.0/33 --limit 3")
+      == refusal(2, ["--keep 10.0.3.0/33 isn't an address or a prefix"])
+  })
+}
+
 test "keeping a prefix doesn't override --forbid or the allowed lengths" with scenarios {
   (options, problem) = each(
     ("10.0.1.0/24 -f guests", "10.0.1.0/24 overlaps guests:1: 10.0.1.128/25, which is forbidden"),
