@@ -166,3 +166,35 @@ test "the first text that isn't an address or a prefix is refused" {
 
   expect false
 }
+
+table Token | written: Str {
+  network   | "10.0.3.0"
+  host      | "10.0.3.1"
+  v6_host   | "::1"
+  length    | "/24"
+  too_long  | "/129"
+  dash      | "-"
+  zone      | "%eth0"
+  word      | "ten"
+}
+
+type Tokens = List<Token> where 1 <= it.size <= 3
+
+test "a prefix by itself is refused in a line's words, except that none offers a range" (
+  tokens: Tokens,
+) {
+  text = tokens.map(token => token.written).join("")
+  reason = {
+    _ = parse_prefixes([text])
+    ""
+  } catch bad {
+    bad.reason
+  }
+
+  _ = parse("f", text) catch BadLines { lines } {
+    expect reason == lines[0].reason.replace(", a prefix or a range", " or a prefix")
+    return
+  }
+
+  expect reason == if text.has('-') { "is a range, not an address or a prefix" } else { "" }
+}
