@@ -322,7 +322,7 @@ test "a bad --keep is refused by name, ahead of any file" with scenarios {
     ("10.0.3.1/24", "10.0.3.1/24 has stray host bits (its network is 10.0.3.0/24)"),
     ("10.0.3.0-10.0.3.255", "10.0.3.0-10.0.3.255 is a range, not an address or a prefix"),
     ("10.0.2.0/23 --keep 10.0.3.0/24", "10.0.2.0/23 overlaps --keep 10.0.3.0/24"),
-    ("::/0 --keep ::1 --keep ten", "ten isn't an address, a prefix or a range"),
+    ("::/0 --keep ::1 --keep ten", "ten isn't an address or a prefix"),
   )
   file = each("wanted", "nowhere")
   with_tool(() => {

@@ -36,7 +36,7 @@ def read(text):
     except Refused as reason:
         return Reading.refused(str(reason))
     except ValueError:
-        return Reading.refused("isn't an address, a prefix or a range")
+        return Reading.refused(None)
     return Reading.range(Bounds(first.packed, last.packed))
 
 

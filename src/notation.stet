@@ -7,7 +7,9 @@ pub type Packed = List<u8> where it.size == 4 or it.size == 16
 // Both ends are part of the range.
 pub data Bounds { first: Packed, last: Packed } where first.size == last.size and first <= last
 
-pub type Reading = range(Bounds) | refused(Text)
+// A refusal has no reason if Python can make nothing of the text. The caller then says what it
+// takes.
+pub type Reading = range(Bounds) | refused(Text?)
 
 pub port Notation {
   // Returns a reading for each text, in the same order.

@@ -164,9 +164,11 @@ pub spec fn is_parse_of(found: [Range], contents: [u8]) -> Bool {
   }
 }
 
+const not_a_range = "isn't an address, a prefix or a range"
+
 // The bad line is one with this text, and has Python's reason unless its comment is at fault.
-spec fn BadLine.reports(self, text: [u8], reason: [u8]) -> Bool {
-  @line.text == text and (@line.has_false_break or @reason == reason)
+spec fn BadLine.reports(self, text: [u8], reason: Text?) -> Bool {
+  @line.text == text and (@line.has_false_break or @reason == (reason else not_a_range))
 }
 
 // Returns a range for every line, or fails with all the bad lines.
@@ -229,7 +231,7 @@ pub fn parse(file: Str, contents: [u8]) -> List<Range> {
 
     match readings[at] {
       :range(bounds) => ranges.push(Range { line, span: span_of(bounds) })
-      :refused(reason) => bad_lines.push(BadLine { line, reason })
+      :refused(reason) => bad_lines.push(BadLine { line, reason: reason else not_a_range })
     }
   }
 
@@ -243,7 +245,7 @@ fn prefix_of(text: Str, reading: Reading) -> Prefix {
   claim if succeeds { is_read_as(reading, result.span()) and not text.has('-') }
 
   match reading {
-    :refused(reason) => fail BadPrefix { text, reason }
+    :refused(reason) => fail BadPrefix { text, reason: reason else "isn't an address or a prefix" }
     :range(bounds) => {
       span = span_of(bounds)
       whole = if bounds.first.size == 4 { Prefix.whole(:v4) } else { Prefix.whole(:v6) }

@@ -154,10 +154,10 @@ test "the first text that isn't an address or a prefix is refused" {
     ("10.0.3.0-10.0.3.255", "is a range, not an address or a prefix"),
     ("::1-::1", "is a range, not an address or a prefix"),
     ("fe80::1%eth0", "has a zone, which an allowlist can't express"),
-    ("", "isn't an address, a prefix or a range"),
-    (" 10.0.3.0", "isn't an address, a prefix or a range"),
-    ("10.0.3.0/24 # note", "isn't an address, a prefix or a range"),
-    ("10.0.3.0\n10.0.3.1", "isn't an address, a prefix or a range"),
+    ("", "isn't an address or a prefix"),
+    (" 10.0.3.0", "isn't an address or a prefix"),
+    ("10.0.3.0/24 # note", "isn't an address or a prefix"),
+    ("10.0.3.0\n10.0.3.1", "isn't an address or a prefix"),
   )
   _ = parse_prefixes(["::2", text, "ten"]) catch bad {
     expect bad == BadPrefix { text, reason }
