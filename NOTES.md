@@ -1,7 +1,7 @@
 # Notes
 
 ## Open questions
-- Should `--keep` ever override `--forbid` or the allowed lengths? The ticket doesn't say, so rules 2 and 3 stand: a kept prefix that holds a forbidden address, or whose length isn't allowed, is refused with exit code 1.
+None.
 
 ## Rules that must always hold
 1. Every address that I want is covered.
