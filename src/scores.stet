@@ -165,6 +165,8 @@ fn sums_below(ceiling: Wide, left: [Score], right: [Score], from: Int, to: Int) 
   var steps = List<Score>(), lowest = ceiling
   for at, extra in least {
     invariant are_steps(steps) and lowest == (steps.last()?.extra else ceiling)
+
+    // Each step so far is the least sum for its size, and is below the ceiling.
     invariant every step in steps {
       from <= step.size < from + at
         and lowest.value() <= step.extra.value() < ceiling.value()

@@ -82,12 +82,6 @@ pub proof fn spending_grows(list: [Entry], inner: Prefix, outer: Prefix) {
 pub proof fn Policy.has_an_entry_on(self, list: [Entry], prefix: Prefix) {
   require @is_kept_by(list) and @needs_some(prefix)
   claim any entry in list { entry.prefix.meets(prefix) }
-
-  prove every address in prefix.start.value()..prefix.end() {
-    if @needs(address) {
-      any entry in list { entry.prefix.meets(prefix) }
-    }
-  }
 }
 
 // An entry that reaches out of either half holds both.
@@ -100,7 +94,7 @@ pub proof fn halves_are_separate(list: [Entry], whole: Prefix, lower: Prefix, up
       and (if entry.prefix.meets(upper) { entry.prefix.is_inside(upper) })
   } by {
     prefixes.are_nested_or_apart(entry.prefix, whole)
-    prefixes.are_nested_or_apart(entry.prefix, lower)
+    prefixes.are_nested_or_apart(entry.prefix, lower)  // It can't straddle this half's edge.
     prefixes.are_nested_or_apart(entry.prefix, upper)  // The same goes for the other half.
   }
 }
@@ -123,8 +117,8 @@ pub proof fn Policy.sides_have_no_more(
   require from <= left.start.value() and left.end() <= right.start.value() and right.end() <= to
   claim @extra_in(list, left) + @extra_in(list, right) <= @extra_between(list, from, to)
 
-  @extra_splits(list, from, left.end(), to)  // There's one side in each part.
-  @part_has_no_more(list, from, left.end(), left)
+  @extra_splits(list, from, left.end(), to)        // There's one side in each part.
+  @part_has_no_more(list, from, left.end(), left)  // A side has no more than its part.
   @part_has_no_more(list, left.end(), to, right)
 }
 

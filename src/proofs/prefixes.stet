@@ -11,7 +11,7 @@ pub proof fn address_text_is_plain(address: addr.Addr) {
 
   if address is :v6(high, low) {
     groups = addr.groups(high, low)
-    groups_are_plain(groups, 0, 8)
+    groups_are_plain(groups, 0, 8)  // The text may be all eight groups.
 
     // If a run of zeros is left out, the text is the groups on each side of it.
     end = addr.longest_zero_run_end(groups, 8)

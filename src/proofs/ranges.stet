@@ -100,7 +100,7 @@ proof fn silent_text_is_blank(text: [u8]) {
   decreases text.size
 
   if text.find_where(byte => ends_line(byte)) is some(at) {
-    said_around(text[..at], text[at], text[at + 1..])
+    said_around(text[..at], text[at], text[at + 1..])  // Neither side says anything.
     silent_text_is_blank(text[..at])
     silent_text_is_blank(text[at + 1..])
   }

@@ -32,8 +32,6 @@ proof fn texts_join(a: [u8], said_a: [List<u8>], b: [u8], said_b: [List<u8>]) {
 proof fn line_says(line: [u8]) {
   require is_one_line(line)
   claim says(line, ranges.said_on(line[..line.size - 1]))
-
-  empty_says_nothing(line[..0])
 }
 
 proof fn comment_says_nothing(line: [u8]) {
