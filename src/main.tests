@@ -65,6 +65,27 @@ test "--show-extra lists them under an IPv6 entry too" with scenarios {
   })
 }
 
+test "a report that's read back makes its extra addresses wanted" with scenarios {
+  report = """
+    10.0.0.0/22         # 512 extra addresses
+    #   10.0.1.0-10.0.1.255
+    #   10.0.3.0-10.0.3.255
+    # 1 entry (limit 1), 512 extra addresses in all.
+    # One more entry would save 512 extra addresses.
+
+    """
+  expected = """
+    10.0.0.0/22         # 0 extra addresses
+    # 1 entry (limit 2), 0 extra addresses in all.
+    # One more entry would save 0 extra addresses.
+
+    """
+  with_tool(() => {
+    write_file("report", report)
+    expect run_command("report --limit 2") == CommandResult { stdout: expected }
+  })
+}
+
 test "wanted files with only comments give an empty list" with scenarios {
   limit = each(0, 5)
   expected = """
@@ -324,10 +345,10 @@ test "a bad --keep is refused by name, ahead of any file" with scenarios {
     ("10.0.2.0/23 --keep 10.0.3.0/24", "10.0.2.0/23 overlaps --keep 10.0.3.0/24"),
     ("::/0 --keep ::1 --keep ten", "ten isn't an address or a prefix"),
   )
-  file = each("wanted", "nowhere")
+  (file, limit) = (each("wanted", "nowhere"), each(3, 5))
   with_tool(() => {
     write_file("wanted", "10.0.0.0/22\n")
-    expect run_command("{file} --keep {keep} --limit 5") == refusal(2, ["--keep {problem}"])
+    expect run_command("{file} --keep {keep} --limit {limit}") == refusal(2, ["--keep {problem}"])
   })
 }
 
@@ -352,6 +373,27 @@ test "keeping a prefix doesn't override --forbid or the allowed lengths" with sc
   })
 }
 
+test "a kept prefix is refused for its lowest forbidden address" with scenarios {
+  message = "no limit works, since --keep 10.0.1.0/24"
+    + " overlaps banned:2: 10.0.1.128/26, which is forbidden"
+  with_tool(() => {
+    write_file("wanted", "10.0.0.0/24\n")
+    write_file("banned", "10.0.1.200\n10.0.1.128/26\n")
+    expect run_command("wanted --forbid banned --keep 10.0.1.0/24 --limit 9")
+      == refusal(1, [message])
+  })
+}
+
+test "a kept prefix with both faults is refused for its length" with scenarios {
+  message = "no limit works, since --keep 10.0.1.0/25 has a length that --v4-lengths doesn't allow"
+  with_tool(() => {
+    write_file("wanted", "10.0.0.0/24\n")
+    write_file("banned", "10.0.1.7\n")
+    expect run_command("wanted --forbid banned --keep 10.0.1.0/25 --v4-lengths 8-24 --limit 0")
+      == refusal(1, [message])
+  })
+}
+
 test "every forbidden file counts" with scenarios {
   with_tool(() => {
     expect run_command("offices hosts -n 3 -f guests -f printer")
@@ -373,6 +415,50 @@ test "of several conflicts, the one at the lowest address is named" with scenari
   with_tool(() => {
     write_file("banned", "2001:db8::1\n10.0.8.0/24\n10.0.1.0/24\n10.0.2.0-10.0.3.0\n")
     expect run_command("lab hosts offices -n 9 -f banned") == refusal(1, [message])
+  })
+}
+
+test "the lowest conflict is named, whatever the order of the lines" with scenarios {
+  message = "no limit works, since wanted:2: 10.0.2.0/24 is wanted"
+    + " and overlaps banned:3: 10.0.2.128-10.0.3.9, which is forbidden"
+  with_tool(() => {
+    write_file("wanted", "10.0.8.0/24\n10.0.2.0/24\n")
+    write_file("banned", "10.0.8.7\n# lab\n10.0.2.128-10.0.3.9\n")
+    expect run_command("wanted --forbid banned --limit 9") == refusal(1, [message])
+  })
+}
+
+test "forbidding an IPv4 address doesn't forbid its IPv6 form" with scenarios {
+  expected = """
+    10.0.1.0/24         # 0 extra addresses
+    ::ffff:10.0.0.1/128  # 0 extra addresses
+    # 2 entries (limit 2), 0 extra addresses in all.
+    # One more entry would save 0 extra addresses.
+
+    """
+  with_tool(() => {
+    write_file("wanted", "::ffff:10.0.0.1\n10.0.1.0/24\n")
+    write_file("banned", "10.0.0.0/24\n")
+    expect run_command("wanted --forbid banned --limit 2") == CommandResult { stdout: expected }
+  })
+}
+
+test "a file may have a byte-order mark, masks, a spaced dash and lone CRs" with scenarios {
+  expected = """
+    10.0.0.0/23         # 0 extra addresses
+    10.0.2.0/24         # 2 extra addresses
+    #   10.0.2.0
+    #   10.0.2.255
+    # 2 entries (limit 2), 2 extra addresses in all.
+    # One more entry would save 0 extra addresses.
+
+    """
+  with_tool(() => {
+    write_file(
+      "wanted",
+      "\u{feff}10.0.0.0/255.255.255.0\r10.0.1.0/0.0.0.255 # host mask\r10.0.2.1 - 10.0.2.254\r",
+    )
+    expect run_command("wanted --limit 2 --show-extra") == CommandResult { stdout: expected }
   })
 }
 
@@ -412,6 +498,13 @@ test "such a comment is a bad line in a wanted file too, in order among the othe
 
     write_file("wanted", "10.0.0.1/24\r\n10.0.2.0/24\r\n# offices\u{85}\r\n")
     expect run_command("wanted --limit 5") == refusal(2, [stray, break_message("wanted:3")])
+  })
+}
+
+test "a line with a bad comment and a bad range is reported for its comment alone" with scenarios {
+  with_tool(() => {
+    write_file("wanted", "10.0.0.0/24\n10.0.2.1/24 # old\u{b}\n")
+    expect run_command("wanted --limit 5") == refusal(2, [break_message("wanted:2")])
   })
 }
 
