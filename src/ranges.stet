@@ -1,4 +1,7 @@
 // Reads a file of ranges, which has one on each line, and prefixes that are given by themselves.
+//
+// Each line is skipped, read or refused. `treatment_of` chooses, and Python may then refuse a line
+// that it's given to read.
 import addr
 import ./notation { Bounds, Notation, Reading }
 import ./prefixes { Prefix }
@@ -7,26 +10,21 @@ import ./wide { Wide }
 
 part proofs/ranges
 
-// A line that says something, or whose comment has a false break. The text leaves out the comment,
-// and the spaces around the rest.
-pub data Line { file: Text, number: Int, text: Text, has_false_break: Bool }
+// A line that's read. The text leaves out the comment, and the spaces around the rest.
+pub data Line { file: Text, number: Int, text: Text }
 
 pub Line is Shown {
   fn text(self) -> Text { "{@file}:{@number}: {@text}" }
 }
 
 pub data Range { line: Line, span: Span }
-pub data BadLine { line: Line, reason: Text }
+
+// A line that's refused.
+pub data BadLine { file: Text, number: Int, problem: Text }
 pub data BadLines { lines: List<BadLine> }
 
 pub BadLine is Shown {
-  fn text(self) -> Text {
-    if @line.has_false_break {
-      "{@line.file}:{@line.number}: {@reason}"
-    } else {
-      "{@line} {@reason}"
-    }
-  }
+  fn text(self) -> Text { "{@file}:{@number}: {@problem}" }
 }
 
 const byte_order_mark = "\u{feff}"
@@ -34,6 +32,9 @@ const byte_order_mark = "\u{feff}"
 // These end no line here, but an editor may show them as if they did. A range that follows one in a
 // comment would then seem to count.
 const false_breaks: List<Text> = ["\u{b}", "\u{c}", "\u{85}", "\u{2028}", "\u{2029}"]
+
+const bad_comment = "the comment has a character that can look like a line break"
+const not_a_range = "isn't an address, a prefix or a range"
 
 // What a line says, which is nothing if it's blank or just a comment.
 pub spec fn said_on(line: [u8]) -> List<List<u8>> {
@@ -65,12 +66,22 @@ pub spec fn has_false_break_on(line: [u8]) -> Bool {
       or comment.contains("\u{2029}"))
 }
 
-pub spec fn has_false_break_in(text: [u8]) -> Bool {
-  any line in text.split_where(byte => ends_line(byte)) { has_false_break_on(line) }
+// Counts the lines that have one.
+pub spec fn false_breaks_in(text: [u8]) -> Int {
+  text.split_where(byte => ends_line(byte)).count(line => has_false_break_on(line))
 }
 
 pub spec fn has_false_break_in_file(contents: [u8]) -> Bool {
-  has_false_break_in(text_of(contents))
+  false_breaks_in(text_of(contents)) > 0
+}
+
+// What there is for Python to read on a line.
+spec fn to_read_on(line: [u8]) -> List<List<u8>> {
+  if has_false_break_on(line) { [] } else { said_on(line) }
+}
+
+pub spec fn to_read_in(text: [u8]) -> List<List<u8>> {
+  text.split_where(byte => ends_line(byte)).flat_map(line => to_read_on(line))
 }
 
 // Apart from a byte-order mark, the file has nothing but blank lines, or nothing at all.
@@ -85,17 +96,22 @@ pub fn is_empty(contents: [u8]) -> Bool {
   (contents.strip_prefix(byte_order_mark) else contents).trim().is_empty()
 }
 
-spec fn said_by(lines: [Line]) -> List<List<u8>> {
-  lines.map(line => line.text.bytes).filter(text => text.size > 0)
+type Treatment = skip | read(Str) | refuse
+
+fn treatment_of(line: Str) -> Treatment {
+  (before, after) = line.cut('#')
+  if after is some(comment) and false_breaks.any(each => comment.contains(each)) { return :refuse }
+
+  written = before.trim()
+  if written.is_empty() { :skip } else { :read(written) }
 }
 
-fn lines_of(file: Str, contents: [u8]) -> List<Line> {
-  // No line is skipped or changed, however it ends.
-  claim result.any(line => line.has_false_break) == has_false_break_in_file(contents)
-  claim said_by(result) == said_in_file(contents)
-  claim if not has_false_break_in_file(contents) {
-    result.map(line => line.text.bytes) == said_in_file(contents)
-  }
+// Returns the lines for Python to read, and those that are refused without asking it.
+fn lines_of(file: Str, contents: [u8]) -> (List<Line>, List<BadLine>) {
+  // No line is lost or changed, however it ends.
+  claim result.0.map(line => line.text.bytes) == to_read_in(text_of(contents))
+  claim result.1.size == false_breaks_in(text_of(contents))
+  claim every bad in result.1 { bad.problem == bad_comment }
 
   // A lone CR ends a line too, or a comment could hide the ranges after it.
   decoded = contents.utf8_lossy()
@@ -103,29 +119,28 @@ fn lines_of(file: Str, contents: [u8]) -> List<Line> {
   text = unmarked.replace("\r\n", "\n").replace("\r", "\n")
   proof line_ends_are_alike(unmarked, "\r\n")
   proof line_ends_are_alike(unmarked.replace("\r\n", "\n"), "\r")
-  proof said_in_parts(text)
+  proof split_is_parts(text)
 
   all_lines = text.split('\n').list()
-  var lines = List<Line>()
+  var lines = List<Line>(), bad_lines = List<BadLine>()
   for index, line in all_lines {
-    invariant lines.any(done => done.has_false_break)
-      == any done in all_lines[..index] { has_false_break_on(done) }
-    invariant said_by(lines) == all_lines[..index].flat_map(done => said_on(done))
-    invariant every done in lines { done.has_false_break or done.text.size > 0 }
+    invariant lines.map(done => done.text.bytes)
+      == all_lines[..index].flat_map(done => to_read_on(done))
+    invariant bad_lines.size == all_lines[..index].count(done => has_false_break_on(done))
 
-    (before, after) = line.cut('#')
-    written = before.trim()
-    has_false_break = after is some(comment) and false_breaks.any(each => comment.contains(each))
-    if has_false_break or not written.is_empty() {
-      lines.push(Line { file, number: index + 1, text: written, has_false_break })
+    number = index + 1
+    match treatment_of(line) {
+      :skip => {}
+      :read(written) => lines.push(Line { file, number, text: written })
+      :refuse => bad_lines.push(BadLine { file, number, problem: bad_comment })
     }
   }
 
-  prove said_by(lines) == said_in(text)
-  prove said_in(text) == said_in(unmarked)
+  prove lines.map(line => line.text.bytes) == to_read_in(text)
+  prove to_read_in(text) == to_read_in(unmarked)
   prove unmarked == text_of(contents)
 
-  lines
+  (lines, bad_lines)
 }
 
 // Where the address with these bytes lies on the number line.
@@ -164,57 +179,56 @@ pub spec fn is_parse_of(found: [Range], contents: [u8]) -> Bool {
   }
 }
 
-const not_a_range = "isn't an address, a prefix or a range"
-
-// The bad line is one with this text, and has Python's reason unless its comment is at fault.
-spec fn BadLine.reports(self, text: [u8], reason: Text?) -> Bool {
-  @line.text == text and (@line.has_false_break or @reason == (reason else not_a_range))
+// Python refused this text, and the bad line quotes it and gives Python's reason.
+spec fn BadLine.reports(self, text: [u8], reading: Reading) -> Bool {
+  reading is :refused(reason) and @problem == text + " " + (reason else not_a_range)
 }
 
-// Returns a range for every line, or fails with all the bad lines.
-pub fn parse(file: Str, contents: [u8]) -> List<Range> {
-  claim Notation.read_all.calls.size == 1
-  claim if succeeds {
-    is_parse_of(result, contents) and not has_false_break_in_file(contents)
-  }
-
-  // A file is refused only if a comment has a false break or Python refused a line, and each line
-  // that Python refused is reported.
-  claim if fails BadLines { lines } {
-    lines.size > 0
-      and lines.any(bad => bad.line.has_false_break) == has_false_break_in_file(contents)
-      and any Notation.read_all(texts) returned readings {
-        texts.map(text => text.bytes).filter(text => text.size > 0) == said_in_file(contents)
-          and (if not has_false_break_in_file(contents) {
-            texts == said_in_file(contents)
-              and lines.size == readings.count(reading => reading is :refused(_))
-          })
-          and every at, reading in readings {
-            if reading is :refused(reason) {
-              any bad in lines { bad.reports(texts[at], reason) }
-            }
-          }
+// There's a bad line for each bad comment and for each line that Python refused, and no other.
+spec fn are_bad_lines_of(lines: [BadLine], contents: [u8]) -> Bool {
+  any Notation.read_all(texts) returned readings {
+    texts == to_read_in(text_of(contents))
+      and lines.size
+        == false_breaks_in(text_of(contents)) + readings.count(reading => reading is :refused(_))
+      and (every at, reading in readings {
+        if reading is :refused(_) {
+          any bad in lines { bad.reports(texts[at], reading) }
+        }
+      })
+      and every bad in lines {
+        (bad.problem == bad_comment and has_false_break_in_file(contents))
+          or any at, reading in readings { bad.reports(texts[at], reading) }
       }
   }
+}
 
-  lines = lines_of(file, contents)
+// Returns a range for every line that isn't skipped, or fails with all the bad lines in order.
+pub fn parse(file: Str, contents: [u8]) -> List<Range> {
+  claim Notation.read_all.calls.size == 1
+  claim if succeeds { is_parse_of(result, contents) }
+  claim if has_false_break_in_file(contents) {
+    fails BadLines { lines } and any bad in lines { bad.problem == bad_comment }
+  }
+
+  claim if fails BadLines { lines } { lines.size > 0 and are_bad_lines_of(lines, contents) }
+
+  proof all_is_read(text_of(contents))
+  (lines, bad_comments) = lines_of(file, contents)
   texts = lines.map(line => line.text)
   readings = notation.ask(texts)
 
-  spec all_lines = lines
   var ranges = List<Range>(), bad_lines = List<BadLine>()
   for at, line in take lines {
     invariant ranges.size + bad_lines.size == at
-    invariant bad_lines.any(bad => bad.line.has_false_break)
-      == all_lines[..at].any(done => done.has_false_break)
-    invariant if not has_false_break_in_file(contents) {
-      bad_lines.size == readings[..at].count(reading => reading is :refused(_))
+    invariant bad_lines.size == readings[..at].count(reading => reading is :refused(_))
+    invariant every done in 0..at {
+      if readings[done] is :refused(_) {
+        any bad in bad_lines { bad.reports(texts[done], readings[done]) }
+      }
     }
 
-    invariant every done in 0..at {
-      if readings[done] is :refused(reason) {
-        any bad in bad_lines { bad.reports(texts[done], reason) }
-      }
+    invariant every bad in bad_lines {
+      any done in 0..at { bad.reports(texts[done], readings[done]) }
     }
 
     invariant if bad_lines.is_empty() {
@@ -223,20 +237,21 @@ pub fn parse(file: Str, contents: [u8]) -> List<Range> {
       }
     }
 
-    if line.has_false_break {
-      reason = "the comment has a character that can look like a line break"
-      bad_lines.push(BadLine { line, reason })
-      continue
-    }
-
     match readings[at] {
       :range(bounds) => ranges.push(Range { line, span: span_of(bounds) })
-      :refused(reason) => bad_lines.push(BadLine { line, reason: reason else not_a_range })
+      :refused(reason) => {
+        problem = "{line.text} {reason else not_a_range}"
+        bad_lines.push(BadLine { file, number: line.number, problem })
+      }
     }
   }
 
-  if not bad_lines.is_empty() { fail BadLines { lines: bad_lines } }
-  ranges
+  bad_lines += bad_comments
+  if bad_lines.is_empty() { return ranges }
+
+  bad_lines.sort_by_int(bad => bad.number)
+  prove if bad_comments.size > 0 { bad_lines.has(bad_comments[0]) }
+  fail BadLines { lines: bad_lines }
 }
 
 pub data BadPrefix { text: Text, reason: Text }

@@ -192,7 +192,7 @@ test "a prefix by itself is refused in a line's words, except that none offers a
   }
 
   _ = parse("f", text) catch BadLines { lines } {
-    expect reason == lines[0].reason.replace(", a prefix or a range", " or a prefix")
+    expect "{text} {reason}" == lines[0].problem.replace(", a prefix or a range", " or a prefix")
     return
   }
 

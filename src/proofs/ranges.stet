@@ -17,8 +17,8 @@ proof fn split_at_line_end(before: [u8], end: u8, after: [u8]) {
 pub proof fn said_around(before: [u8], end: u8, after: [u8]) {
   require ends_line(end)
   claim said_in(before + [end] + after) == said_in(before) + said_in(after)
-  claim has_false_break_in(before + [end] + after)
-    == (has_false_break_in(before) or has_false_break_in(after))
+  claim to_read_in(before + [end] + after) == to_read_in(before) + to_read_in(after)
+  claim false_breaks_in(before + [end] + after) == false_breaks_in(before) + false_breaks_in(after)
 
   split_at_line_end(before, end, after)
 }
@@ -26,13 +26,14 @@ pub proof fn said_around(before: [u8], end: u8, after: [u8]) {
 pub proof fn said_in_one_line(line: [u8]) {
   require every byte in line { not ends_line(byte) }
   claim said_in(line) == said_on(line)
-  claim has_false_break_in(line) == has_false_break_on(line)
+  claim to_read_in(line) == to_read_on(line)
+  claim false_breaks_in(line) == if has_false_break_on(line) { 1 } else { 0 }
 }
 
 proof fn line_ends_are_alike(text: [u8], end: [u8]) {
   require end == "\r\n" or end == "\r"
-  claim said_in(text.replace(end, "\n")) == said_in(text)
-  claim has_false_break_in(text.replace(end, "\n")) == has_false_break_in(text)
+  claim to_read_in(text.replace(end, "\n")) == to_read_in(text)
+  claim false_breaks_in(text.replace(end, "\n")) == false_breaks_in(text)
   decreases text.size
 
   if text.find_bytes(end) is some(at) {
@@ -49,14 +50,6 @@ proof fn line_ends_are_alike(text: [u8], end: [u8]) {
   }
 }
 
-proof fn said_in_parts(text: [u8]) {
-  require not text.has('\r')
-  claim said_in(text) == text.parts('\n').flat_map(line => said_on(line))
-  claim has_false_break_in(text) == any line in text.parts('\n') { has_false_break_on(line) }
-
-  split_is_parts(text)
-}
-
 proof fn split_is_parts(text: [u8]) {
   require not text.has('\r')
   claim text.split_where(byte => ends_line(byte)) == text.parts('\n')
@@ -64,6 +57,11 @@ proof fn split_is_parts(text: [u8]) {
 
   end = text.find_or_end('\n')
   if end < text.size { split_is_parts(text[end + 1..]) }
+}
+
+// Python reads all that a text says, unless a comment is refused.
+proof fn all_is_read(text: [u8]) {
+  claim if false_breaks_in(text) == 0 { to_read_in(text) == said_in(text) }
 }
 
 // A file that says nothing is either empty or has a comment.
