@@ -1,3 +1,4 @@
+import ./keep_option
 import ./kept { Kept }
 import ./lengths { LengthList, Lengths }
 import ./policy { Policy }
@@ -11,7 +12,7 @@ pub fn spans_of(text: Str) -> List<Span> {
 }
 
 pub fn prefixes_of(text: Str) -> List<Prefix> {
-  ranges.parse_prefixes(text.words().map(word => "{word}"))
+  keep_option.parse_prefixes(text.words().map(word => "{word}"))
 }
 
 pub fn kept_of(text: Str) -> Kept { Kept.of(prefixes_of(text)) }

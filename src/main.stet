@@ -5,11 +5,12 @@ import cli
 import io
 import system
 import ./allowlist { LimitsTooSmall, Shortfall }
+import ./keep_option { BadPrefix }
 import ./kept { Kept, Overlap }
 import ./lengths { LengthList, Lengths, V4LengthList, any_length }
 import ./limits { Limits }
 import ./policy { Blocked, Conflict, Policy, Unkeepable }
-import ./ranges { BadLines, BadPrefix, Line, Range }
+import ./ranges { BadLines, Line, Range }
 import ./report
 import ./spans { Address, AddressSet, Span }
 import ./wide { Wide }
@@ -126,8 +127,8 @@ fn read_options() -> Options {
 
 // Just the prefixes that Python read in these texts are kept.
 spec fn is_kept_as_given(kept: Kept, texts: [Text]) -> Bool {
-  any ranges.parse_prefixes(_) returned given {
-    ranges.are_prefixes_of(given, texts)
+  any keep_option.parse_prefixes(_) returned given {
+    keep_option.are_prefixes_of(given, texts)
       and (every prefix in given { kept.prefixes.has(prefix) })
       and every prefix in kept.prefixes { given.has(prefix) }
   }
@@ -135,10 +136,10 @@ spec fn is_kept_as_given(kept: Kept, texts: [Text]) -> Bool {
 
 fn read_kept(texts: [Text]) -> Kept {
   claim if succeeds { is_kept_as_given(result, texts) }
-  claim fails == (ranges.parse_prefixes failed _ or Kept.of failed _)
+  claim fails == (keep_option.parse_prefixes failed _ or Kept.of failed _)
   claim if fails Failure { reason, .. } { reason == :bad_input }
 
-  Kept.of(ranges.parse_prefixes(texts)) catch e {
+  Kept.of(keep_option.parse_prefixes(texts)) catch e {
     fail failure(:bad_input, match e {
       BadPrefix { text, reason } => "--keep {text} {reason}"
       Overlap { first, second } => "--keep {first} overlaps --keep {second}"

@@ -1,5 +1,10 @@
-// Asks Python's ipaddress what a written range means. notation.py answers the port.
+// Asks Python's ipaddress what a written range means, and turns its answers into spans. notation.py
+// answers the port.
+import addr
 import glue
+import ./prefixes
+import ./spans { Span }
+import ./wide { Wide }
 
 // An address in network byte order.
 pub type Packed = List<u8> where it.size == 4 or it.size == 16
@@ -26,4 +31,28 @@ pub fn ask(texts: [Text]) -> List<Reading> {
     Log.line("{e}")
     panic("Python raised an exception")
   }
+}
+
+// Where the address with these bytes lies on the number line.
+pub spec fn number_of(packed: [u8]) -> Int {
+  big_endian(packed) + (if packed.size == 4 { 0 } else { 1 << 128 })
+}
+
+// Python read a range that has just the span's addresses.
+pub spec fn is_read_as(reading: Reading, span: Span) -> Bool {
+  reading is :range(bounds)
+    and span.start.value() == number_of(bounds.first)
+    and span.end.value() - 1 == number_of(bounds.last)
+}
+
+fn position_of(packed: Packed) -> Wide {
+  claim result.value() == number_of(packed)
+
+  prefixes.position_of(addr.from_bytes(packed) else panic("an address has 4 or 16 bytes"))
+}
+
+pub fn span_of(bounds: Bounds) -> Span {
+  claim is_read_as(:range(bounds), result)
+
+  Span { start: position_of(bounds.first), end: position_of(bounds.last).plus(wide.one) }
 }

@@ -1,12 +1,9 @@
-// Reads a file of ranges, which has one on each line, and prefixes that are given by themselves.
+// Reads a file of ranges, which has one on each line.
 //
 // Each line is skipped, read or refused. `treatment_of` chooses, and Python may then refuse a line
 // that it's given to read.
-import addr
-import ./notation { Bounds, Notation, Reading }
-import ./prefixes { Prefix }
+import ./notation { Notation, Reading, is_read_as, span_of }
 import ./spans { Span }
-import ./wide { Wide }
 
 part proofs/ranges
 
@@ -143,30 +140,6 @@ fn lines_of(file: Str, contents: [u8]) -> (List<Line>, List<BadLine>) {
   (lines, bad_lines)
 }
 
-// Where the address with these bytes lies on the number line.
-pub spec fn number_of(packed: [u8]) -> Int {
-  big_endian(packed) + (if packed.size == 4 { 0 } else { 1 << 128 })
-}
-
-// Python read a range that has just the span's addresses.
-pub spec fn is_read_as(reading: Reading, span: Span) -> Bool {
-  reading is :range(bounds)
-    and span.start.value() == number_of(bounds.first)
-    and span.end.value() - 1 == number_of(bounds.last)
-}
-
-fn position_of(packed: notation.Packed) -> Wide {
-  claim result.value() == number_of(packed)
-
-  prefixes.position_of(addr.from_bytes(packed) else panic("an address has 4 or 16 bytes"))
-}
-
-fn span_of(bounds: Bounds) -> Span {
-  claim is_read_as(:range(bounds), result)
-
-  Span { start: position_of(bounds.first), end: position_of(bounds.last).plus(wide.one) }
-}
-
 // Python was asked about each of the file's lines, and each range is what it read on that line.
 pub spec fn is_parse_of(found: [Range], contents: [u8]) -> Bool {
   any Notation.read_all(texts) returned readings {
@@ -252,65 +225,4 @@ pub fn parse(file: Str, contents: [u8]) -> List<Range> {
   bad_lines.sort_by_int(bad => bad.number)
   prove if bad_comments.size > 0 { bad_lines.has(bad_comments[0]) }
   fail BadLines { lines: bad_lines }
-}
-
-pub data BadPrefix { text: Text, reason: Text }
-
-fn prefix_of(text: Str, reading: Reading) -> Prefix {
-  claim if succeeds { is_read_as(reading, result.span()) and not text.has('-') }
-
-  match reading {
-    :refused(reason) => fail BadPrefix { text, reason: reason else "isn't an address or a prefix" }
-    :range(bounds) => {
-      span = span_of(bounds)
-      whole = if bounds.first.size == 4 { Prefix.whole(:v4) } else { Prefix.whole(:v6) }
-      prefix = whole.narrowed_to(span)
-      if text.has('-') or prefix.span() != span {
-        fail BadPrefix { text, reason: "is a range, not an address or a prefix" }
-      }
-
-      prefix
-    }
-  }
-}
-
-// Each prefix is what Python read in its text, and none was written as a dashed range.
-pub spec fn are_prefixes_of(found: [Prefix], texts: [Text]) -> Bool {
-  found.size == texts.size and every at, prefix in found {
-    not texts[at].has('-')
-      and any Notation.read_all(asked) returned readings {
-        asked == texts and readings.size == texts.size and is_read_as(readings[at], prefix.span())
-      }
-  }
-}
-
-// Returns a prefix for every text, or fails with the first that isn't an address or a prefix.
-pub fn parse_prefixes(texts: [Text]) -> List<Prefix> {
-  claim if succeeds { are_prefixes_of(result, texts) }
-
-  if texts.is_empty() { return [] }  // There's no need to wait for Python.
-
-  readings = notation.ask(texts)
-  var found = List<Prefix>()
-  for at, text in texts { found.push(prefix_of(text, readings[at])) }
-
-  found
-}
-
-pub spec fn first_and_last(span: Span) -> [u8] {
-  (first, last) = (span.start.value(), span.end.value() - 1)
-  if first == last {
-    prefixes.address_text(first)
-  } else {
-    prefixes.address_text(first) + "-" + prefixes.address_text(last)
-  }
-}
-
-// Writes a span as `parse` reads it.
-pub fn dashed(span: Span) -> Text {
-  claim result == first_and_last(span)
-
-  first = prefixes.address_at(span.start)
-  last = prefixes.address_at(span.end.minus(wide.one))
-  if first == last { "{first}" } else { "{first}-{last}" }
 }

@@ -38,7 +38,16 @@ pub spec fn entry_line(entry: Entry) -> [u8] {
   entry.prefix.cidr().pad_end(column_width, ' ') + "  # " + counted(entry.extra.value()) + "\n"
 }
 
-pub spec fn listed_line(span: Span) -> [u8] { "#   " + ranges.first_and_last(span) + "\n" }
+pub spec fn first_and_last(span: Span) -> [u8] {
+  (first, last) = (span.start.value(), span.end.value() - 1)
+  if first == last {
+    prefixes.address_text(first)
+  } else {
+    prefixes.address_text(first) + "-" + prefixes.address_text(last)
+  }
+}
+
+pub spec fn listed_line(span: Span) -> [u8] { "#   " + first_and_last(span) + "\n" }
 
 pub spec fn Row.lines(self) -> [u8] {
   entry_line(@entry) + @listed.flat_map(span => listed_line(span))
@@ -106,6 +115,15 @@ fn extra_ranges(entry: Entry, policy: Policy) -> List<Span> {
   policy.wanted.gaps_in(entry.prefix.span())
 }
 
+// Writes a span as `ranges.parse` reads it.
+pub fn dashed(span: Span) -> Text {
+  claim result == first_and_last(span)
+
+  first = prefixes.address_at(span.start)
+  last = prefixes.address_at(span.end.minus(wide.one))
+  if first == last { "{first}" } else { "{first}-{last}" }
+}
+
 fn render_row(entry: Entry, listed: [Span]) -> Text {
   claim result == Row { entry, listed }.lines()
 
@@ -113,7 +131,7 @@ fn render_row(entry: Entry, listed: [Span]) -> Text {
   for at, span in listed {
     invariant text == entry_line(entry) + listed[..at].flat_map(done => listed_line(done))
 
-    text.add("#   {ranges.dashed(span)}\n")
+    text.add("#   {dashed(span)}\n")
   }
 
   text

@@ -1,0 +1,46 @@
+// Reads the prefixes that --keep gives.
+import ./notation { Notation, Reading, is_read_as, span_of }
+import ./prefixes { Prefix }
+
+pub data BadPrefix { text: Text, reason: Text }
+
+fn prefix_of(text: Str, reading: Reading) -> Prefix {
+  claim if succeeds { is_read_as(reading, result.span()) and not text.has('-') }
+
+  match reading {
+    :refused(reason) => fail BadPrefix { text, reason: reason else "isn't an address or a prefix" }
+    :range(bounds) => {
+      span = span_of(bounds)
+      whole = if bounds.first.size == 4 { Prefix.whole(:v4) } else { Prefix.whole(:v6) }
+      prefix = whole.narrowed_to(span)
+      if text.has('-') or prefix.span() != span {
+        fail BadPrefix { text, reason: "is a range, not an address or a prefix" }
+      }
+
+      prefix
+    }
+  }
+}
+
+// Each prefix is what Python read in its text, and none was written as a dashed range.
+pub spec fn are_prefixes_of(found: [Prefix], texts: [Text]) -> Bool {
+  found.size == texts.size and every at, prefix in found {
+    not texts[at].has('-')
+      and any Notation.read_all(asked) returned readings {
+        asked == texts and readings.size == texts.size and is_read_as(readings[at], prefix.span())
+      }
+  }
+}
+
+// Returns a prefix for every text, or fails with the first that isn't an address or a prefix.
+pub fn parse_prefixes(texts: [Text]) -> List<Prefix> {
+  claim if succeeds { are_prefixes_of(result, texts) }
+
+  if texts.is_empty() { return [] }  // There's no need to wait for Python.
+
+  readings = notation.ask(texts)
+  var found = List<Prefix>()
+  for at, text in texts { found.push(prefix_of(text, readings[at])) }
+
+  found
+}
