@@ -5,41 +5,16 @@ import cli
 import io
 import system
 import ./allowlist { LimitsTooSmall, Shortfall }
+import ./command_line { Options, has_lengths_of, has_limits_of, read_options }
 import ./keep_option { BadPrefix }
 import ./kept { Kept, Overlap }
-import ./lengths { LengthList, Lengths, V4LengthList, any_length }
+import ./lengths { Lengths }
 import ./limits { Limits }
 import ./policy { Blocked, Conflict, Policy, Unkeepable }
 import ./ranges { BadLines, Line, Range }
 import ./report
 import ./spans { Address, AddressSet, Span }
 import ./wide { Wide }
-
-// Covers the wanted ranges with a limited number of prefixes, and the fewest extra addresses.
-data Options {
-  wanted: Files,  // a file with an address, a prefix or FIRST-LAST on each line
-  limit: Size,  // the most entries that the list may have
-  forbid: List<cli.File>,  // a file of ranges that must stay out
-  keep: List<Text>,  // an address or a prefix to list just as it is, as an entry of its own
-  show_extra: Bool,  // list the extra addresses under each entry, as well as counting them
-  v4_limit: Size?,  // the most IPv4 entries that the list may have
-  v6_limit: Size?,  // the most IPv6 entries that the list may have
-  v4_lengths: V4LengthList?,  // the lengths that IPv4 entries may have, such as 8,16-32
-  v6_lengths: LengthList?,  // the lengths that IPv6 entries may have, such as 32-64,128
-}
-
-type Files = List<cli.File> where it.size > 0
-
-Options is cli.Cli {
-  wanted as "WANTED",
-  limit as "-n --limit N",
-  forbid as "-f --forbid FILE",
-  keep as "--keep PREFIX",
-  v4_limit as "--v4-limit N",
-  v6_limit as "--v6-limit N",
-  v4_lengths as "--v4-lengths LIST",
-  v6_lengths as "--v6-lengths LIST"
-}
 
 table Reason  | exit_code: u8 {
   impossible  | 1
@@ -79,50 +54,11 @@ spec fn is_asked_for(policy: Policy, limits: Limits, options: Options) -> Bool {
     and is_read_from(policy.forbidden, options.forbid)
     and has_lengths_of(policy.lengths, options)
     and is_kept_as_given(policy.kept, options.keep)
-    and limits.total == options.limit
-    and limits.v4 == options.v4_limit
-    and limits.v6 == options.v6_limit
-}
-
-spec fn has_lengths_of(allowed: Lengths, options: Options) -> Bool {
-  allowed.v4 == (options.v4_lengths else any_length)
-    and allowed.v6 == (options.v6_lengths else any_length)
+    and has_limits_of(limits, options)
 }
 
 fn failure(reason: Reason, take message: Text) -> Failure {
   Failure { reason, messages: [message] }
-}
-
-// Returns the first operand that comes straight after a forbidden file. std/cli has accepted these
-// arguments, so before `--`, only the options start with a dash.
-fn operand_after_forbid(arguments: [Text]) -> Text? {
-  for at, argument in arguments {
-    if argument == "--" { break }
-    if not (argument.starts_with("-f") or argument.starts_with("--forbid")) { continue }
-
-    is_file_joined = argument != "-f" and argument != "--forbid"
-    next = try arguments.get(if is_file_joined { at + 1 } else { at + 2 })
-    if not next.starts_with("-") { return next }
-  }
-
-  none
-}
-
-fn read_options() -> Options {
-  claim if succeeds { cli.read<Options> returned result }
-
-  options = cli.read<Options>("allowlist", reject_repeats: true)
-
-  // `--forbid banned/*` would forbid one file and let the others in.
-  arguments: List<Text> = Env.args().map(argument => "{argument}")
-  if operand_after_forbid(arguments) is some(name) {
-    fail cli.invalid(
-      "allowlist",
-      "can't tell if {name} is wanted or forbidden. Give each forbidden file its own --forbid, and name the wanted files first or after --",
-    )
-  }
-
-  options
 }
 
 // Just the prefixes that Python read in these texts are kept.
@@ -298,15 +234,10 @@ fn read_policy(options: Options) -> Policy {
   kept = read_kept(options.keep)
   wanted = read_ranges(options.wanted)
   forbidden = read_ranges(options.forbid)
-  allowed = Lengths {
-    v4: options.v4_lengths else any_length,
-    v6: options.v6_lengths else any_length,
-  }
-
   Policy.of(
     wanted.map(range => range.span),
     forbidden.map(range => range.span),
-    allowed,
+    options.lengths(),
     kept,
   ) catch e {
     reason: Text = match e {
@@ -370,7 +301,7 @@ fn run(options: Options) {
   }
 
   policy = read_policy(options)
-  limits = Limits { total: options.limit, v4: options.v4_limit, v6: options.v6_limit }
+  limits = options.limits()
   list = allowlist.squeeze(policy, limits) catch LimitsTooSmall { shortfalls } {
     fail Failure { reason: :impossible, messages: shortfalls.map(describe) }
   }
