@@ -4,25 +4,17 @@
 import cli
 import io
 import system
-import ./allowlist { LimitsTooSmall, Shortfall }
+import ./allowlist { LimitsTooSmall }
 import ./command_line { Options, has_lengths_of, has_limits_of, read_options }
 import ./keep_option { BadPrefix }
 import ./kept { Kept, Overlap }
 import ./lengths { Lengths }
 import ./limits { Limits }
 import ./policy { Blocked, Conflict, Policy, Unkeepable }
-import ./ranges { BadLines, Line, Range }
+import ./ranges { BadLines, Range }
+import ./refusals { Failure, shortfall_line }
 import ./report
 import ./spans { Address, AddressSet, Span }
-import ./wide { Wide }
-
-table Reason  | exit_code: u8 {
-  impossible  | 1
-  bad_input   | 2
-  lost_output | 3
-}
-
-data Failure { reason: Reason, messages: List<Text> }
 
 // All that's printed, apart from the help, is the report for the command line.
 claim before io.write_stdout(text) {
@@ -57,10 +49,6 @@ spec fn is_asked_for(policy: Policy, limits: Limits, options: Options) -> Bool {
     and has_limits_of(limits, options)
 }
 
-fn failure(reason: Reason, take message: Text) -> Failure {
-  Failure { reason, messages: [message] }
-}
-
 // Just the prefixes that Python read in these texts are kept.
 spec fn is_kept_as_given(kept: Kept, texts: [Text]) -> Bool {
   any keep_option.parse_prefixes(_) returned given {
@@ -76,10 +64,10 @@ fn read_kept(texts: [Text]) -> Kept {
   claim if fails Failure { reason, .. } { reason == :bad_input }
 
   Kept.of(keep_option.parse_prefixes(texts)) catch e {
-    fail failure(:bad_input, match e {
-      BadPrefix { text, reason } => "--keep {text} {reason}"
-      Overlap { first, second } => "--keep {first} overlaps --keep {second}"
-    })
+    fail match e {
+      BadPrefix(bad) => refusals.bad_keep(bad)
+      Overlap(overlap) => refusals.overlapping_keeps(overlap)
+    }
   }
 }
 
@@ -116,18 +104,11 @@ fn read_file(file: cli.File) -> List<Range> {
     }
   }
 
-  contents = io.read(file.path()) catch e { fail failure(:bad_input, "{e.unquoted()}") }
+  contents = io.read(file.path()) catch e { fail refusals.unreadable_file(e) }
   proof ranges.empty_or_commented(contents)
-  if ranges.is_empty(contents) {
-    fail failure(
-      :bad_input,
-      "{file.text()}: the file is empty; if that's intended, put a comment in it",
-    )
-  }
+  if ranges.is_empty(contents) { fail refusals.empty_file(file.text()) }
 
-  ranges.parse(file.text(), contents) catch BadLines { lines } {
-    fail Failure { reason: :bad_input, messages: lines.map(bad => "{bad}") }
-  }
+  ranges.parse(file.text(), contents) catch BadLines { lines } { fail refusals.bad_lines(lines) }
 }
 
 fn read_ranges(files: [cli.File]) -> List<Range> {
@@ -204,16 +185,6 @@ spec fn are_terms_of(
     })
 }
 
-fn line_with(address: Wide, listed: [Range]) -> Line {
-  range = listed.first_where(range => range.span.start <= address < range.span.end)
-    else panic("the address came from these ranges")
-  range.line
-}
-
-fn forbidding(address: Wide, forbidden: [Range]) -> Text {
-  "{line_with(address, forbidden)}, which is forbidden"
-}
-
 fn read_policy(options: Options) -> Policy {
   claim if succeeds { is_read_from(result.wanted, options.wanted) }
   claim if succeeds { is_read_from(result.forbidden, options.forbid) }
@@ -240,45 +211,12 @@ fn read_policy(options: Options) -> Policy {
     options.lengths(),
     kept,
   ) catch e {
-    reason: Text = match e {
-      Conflict { address } =>
-        "{line_with(address, wanted)} is wanted and overlaps {forbidding(address, forbidden)}"
-      Blocked(blocked) => "every allowed entry for part of {line_with(blocked.wanted, wanted)} overlaps {forbidding(blocked.forbidden, forbidden)}"
-      Unkeepable(unkeepable) => if unkeepable.forbidden is some(address) {
-        "--keep {unkeepable.prefix} overlaps {forbidding(address, forbidden)}"
-      } else {
-        "--keep {unkeepable.prefix} has a length that --{unkeepable.prefix.family.name}-lengths doesn't allow"
-      }
+    fail match e {
+      Conflict(found) => refusals.conflict(found, wanted, forbidden)
+      Blocked(found) => refusals.blocked(found, wanted, forbidden)
+      Unkeepable(found) => refusals.unkeepable(found, forbidden)
     }
-
-    fail failure(:impossible, "no limit works, since {reason}")
   }
-}
-
-spec fn shortfall_line(shortfall: Shortfall) -> [u8] {
-  (article, kind) = match shortfall.family {
-    some(:v4) => ("an ", "IPv4 limit")
-    some(:v6) => ("an ", "IPv6 limit")
-    none => ("a ", "limit")
-  }
-
-  article
-    + kind
-    + " of "
-    + decimal(shortfall.limit)
-    + " can't be met; the smallest "
-    + kind
-    + " that works is "
-    + decimal(shortfall.smallest.value())
-}
-
-fn describe(shortfall: Shortfall) -> Text {
-  claim result == shortfall_line(shortfall)
-
-  article = if shortfall.family is none { "a" } else { "an" }
-  kind: Text = if shortfall.family is some(family) { "{family.title} limit" } else { "limit" }
-  smallest = shortfall.smallest.digits()
-  "{article} {kind} of {shortfall.limit} can't be met; the smallest {kind} that works is {smallest}"
 }
 
 fn run(options: Options) {
@@ -303,11 +241,11 @@ fn run(options: Options) {
   policy = read_policy(options)
   limits = options.limits()
   list = allowlist.squeeze(policy, limits) catch LimitsTooSmall { shortfalls } {
-    fail Failure { reason: :impossible, messages: shortfalls.map(describe) }
+    fail refusals.limits_too_small(shortfalls)
   }
 
   io.write_stdout(report.render(list, limits, policy, options.show_extra)) catch e {
-    fail failure(:lost_output, "the list is incomplete: {e}")
+    fail refusals.lost_output(e)
   }
 }
 
