@@ -1,7 +1,6 @@
 // The message and the exit code of each way that a run can fail, in the order that they're checked.
 import io
 import ./allowlist { Shortfall }
-import ./keep_option { BadPrefix }
 import ./kept { Overlap }
 import ./policy { Blocked, Conflict, Unkeepable }
 import ./ranges { BadLine, Line, Range }
@@ -19,7 +18,7 @@ fn failure(reason: Reason, take message: Text) -> Failure {
   Failure { reason, messages: [message] }
 }
 
-pub fn bad_keep(bad: BadPrefix) -> Failure { failure(:bad_input, "--keep {bad.text} {bad.reason}") }
+pub fn bad_keep(text: Str, reason: Str) -> Failure { failure(:bad_input, "--keep {text} {reason}") }
 
 pub fn overlapping_keeps(overlap: Overlap) -> Failure {
   failure(:bad_input, "--keep {overlap.first} overlaps --keep {overlap.second}")
