@@ -46,7 +46,7 @@ pub fn squeeze(policy: Policy, limits: Limits) -> Allowlist {
   // Every wanted address is covered and no forbidden one is, by allowed lengths and within every
   // limit.
   claim if succeeds {
-    policy.is_kept_by(result.entries) and limits.are_met_by(result.entries, none)
+    policy.is_obeyed_by(result.entries) and limits.are_met_by(result.entries, none)
   }
 
   // The counts are exact, and no address is under two entries.
@@ -68,7 +68,7 @@ pub fn squeeze(policy: Policy, limits: Limits) -> Allowlist {
   // Nor does a shorter list do as well.
   claim if succeeds {
     every other: Candidate {
-      if policy.is_kept_by(other.entries)
+      if policy.is_obeyed_by(other.entries)
           and limits.are_met_by(other.entries, none)
           and other.entries.size < result.entries.size {
         policy.extra_under(other.entries) > result.extra.value()
@@ -90,7 +90,7 @@ pub fn squeeze(policy: Policy, limits: Limits) -> Allowlist {
       limits.on(shortfall.family) == shortfall.limit
         and shortfall.limit < shortfall.smallest.value()
         and every other: Candidate {
-          if policy.is_kept_by(other.entries) {
+          if policy.is_obeyed_by(other.entries) {
             count_in(other.entries, shortfall.family) >= shortfall.smallest.value()
           }
         }
@@ -100,7 +100,7 @@ pub fn squeeze(policy: Policy, limits: Limits) -> Allowlist {
   // Raising just those limits to their numbers gives a list.
   claim if fails LimitsTooSmall { shortfalls } {
     any other: Candidate {
-      policy.is_kept_by(other.entries)
+      policy.is_obeyed_by(other.entries)
         and is_met_once_raised(limits, :v4, shortfalls, other.entries)
         and is_met_once_raised(limits, :v6, shortfalls, other.entries)
         and is_met_once_raised(limits, none, shortfalls, other.entries)

@@ -15,7 +15,7 @@ pub spec fn is_policy_of(policy: Policy, options: Options) -> Bool {
     and is_kept_as_given(policy.kept, options.keep)
 }
 
-spec fn is_conflict(options: Options) -> Bool {
+spec fn has_conflict(options: Options) -> Bool {
   any read_ranges(wanted_files) returned wanted {
     any read_ranges(forbidden_files) returned forbidden {
       wanted_files == options.wanted and forbidden_files == options.forbid and any a in wanted {
@@ -26,14 +26,14 @@ spec fn is_conflict(options: Options) -> Bool {
 }
 
 // Every allowed entry for some wanted address has a forbidden one.
-spec fn is_blocked(options: Options) -> Bool {
+spec fn has_blocked_address(options: Options) -> Bool {
   any Policy.of(wanted, forbidden, allowed, _) failed Blocked(_) {
     are_terms_of(options, wanted, forbidden, allowed)
   }
 }
 
 // Some kept prefix has a forbidden address, or a length that isn't allowed.
-spec fn is_unkeepable(options: Options) -> Bool {
+spec fn has_unkeepable_prefix(options: Options) -> Bool {
   any Policy.of(wanted, forbidden, allowed, kept) failed Unkeepable(_) {
     are_terms_of(options, wanted, forbidden, allowed) and is_kept_as_given(kept, options.keep)
   }
@@ -64,7 +64,9 @@ pub fn read_policy(options: Options) -> Policy {
       reason == :bad_input
     } else {
       reason == :impossible
-        and (is_conflict(options) or is_blocked(options) or is_unkeepable(options))
+        and (has_conflict(options)
+          or has_blocked_address(options)
+          or has_unkeepable_prefix(options))
     }
   }
 

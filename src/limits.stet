@@ -31,19 +31,19 @@ pub spec fn Limits.are_met_by(self, entries: [Entry], raised: Family?) -> Bool {
     })
 }
 
-// No list within the limits keeps the policy with fewer extra addresses than this.
+// No list within the limits obeys the policy with fewer extra addresses than this.
 pub spec fn Limits.need_at_least(self, policy: Policy, extra: Int, raised: Family?) -> Bool {
   every other: Candidate {
-    if policy.is_kept_by(other.entries) and @are_met_by(other.entries, raised) {
+    if policy.is_obeyed_by(other.entries) and @are_met_by(other.entries, raised) {
       extra <= policy.extra_under(other.entries)
     }
   }
 }
 
-// Some list within the limits keeps the policy with just this many extra addresses.
+// Some list within the limits obeys the policy with just this many extra addresses.
 pub spec fn Limits.can_reach(self, policy: Policy, extra: Int, raised: Family?) -> Bool {
   any other: Candidate {
-    policy.is_kept_by(other.entries)
+    policy.is_obeyed_by(other.entries)
       and @are_met_by(other.entries, raised)
       and extra == policy.extra_under(other.entries)
   }

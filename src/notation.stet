@@ -45,7 +45,7 @@ pub spec fn is_read_as(reading: Reading, span: Span) -> Bool {
     and span.end.value() - 1 == number_of(bounds.last)
 }
 
-fn position_of(packed: Packed) -> Wide {
+fn position_of_packed(packed: Packed) -> Wide {
   claim result.value() == number_of(packed)
 
   prefixes.position_of(addr.from_bytes(packed) else panic("an address has 4 or 16 bytes"))
@@ -54,5 +54,8 @@ fn position_of(packed: Packed) -> Wide {
 pub fn span_of(bounds: Bounds) -> Span {
   claim is_read_as(:range(bounds), result)
 
-  Span { start: position_of(bounds.first), end: position_of(bounds.last).plus(wide.one) }
+  Span {
+    start: position_of_packed(bounds.first),
+    end: position_of_packed(bounds.last).plus(wide.one),
+  }
 }

@@ -47,7 +47,7 @@ pub spec fn Policy.needs(self, address: Int) -> Bool { @wanted.has(address) or @
 
 // The entries have allowed lengths, and cover every wanted or kept address and no forbidden one. A
 // kept prefix is covered only by itself. The entries' `extra` fields play no part.
-pub spec fn Policy.is_kept_by(self, entries: [Entry]) -> Bool {
+pub spec fn Policy.is_obeyed_by(self, entries: [Entry]) -> Bool {
   (every entry in entries {
     @allows_length(entry.prefix) and @kept.is_spared_by(entry.prefix)
   })

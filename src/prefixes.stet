@@ -195,7 +195,7 @@ pub proof fn Prefix.reads_back(self) {
 
   address = address_numbered(@start.value())
   length = @family.bits - @host_bits
-  numbers_are_kept(@family, @start)
+  number_reads_back(@family, @start)
   address_text_is_plain(address)
   cidr_is_parsed(address, length)
 }

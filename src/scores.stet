@@ -1,6 +1,7 @@
 // How good a list of entries is, and how good it can be for each budget.
 //
-// Only the steps are kept, which are the sizes at which a list gets better. They may be far apart.
+// Only the steps are stored, which are the sizes at which a list gets better. They may be far
+// apart.
 import ./wide { Wide }
 
 // The fields are in this order so that `<` prefers fewer extra addresses, and then fewer entries.

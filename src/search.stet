@@ -36,7 +36,7 @@ pub spec fn Table.is_for(self, tree: Tree) -> Bool {
           is_merged(tree, step) or is_a_sum(step, @children[0].steps, @children[1].steps)
         }
       :indivisible => every step in @steps { is_merged(tree, step) }
-      :tiles(_) | :nothing_wanted => (if most <= @high { is_matched(@steps, most, 0, most) })
+      :tiles(_) | :nothing_needed => (if most <= @high { is_matched(@steps, most, 0, most) })
         and every step in @steps {
           is_merged(tree, step) or step.size == most and step.extra.value() == 0
         }
@@ -67,7 +67,7 @@ pub fn Table.of(tree: Tree, low: Int, high: Int) -> Table {
       steps = scores.sums(children[0].steps, children[1].steps, low, high)
     }
     :indivisible => {}
-    :tiles(_) | :nothing_wanted => if tree.most <= wide.of(high) {
+    :tiles(_) | :nothing_needed => if tree.most <= wide.of(high) {
       steps = [Score { extra: wide.zero, size: tree.most.at_most(high) }]
     }
   }
@@ -115,6 +115,6 @@ pub fn choose(tree: Tree, table: Table, score: Score) -> List<Entry> {
     }
     :indivisible => panic("the only score is the merger's")
     :tiles(tiling) => tiling.entries()
-    :nothing_wanted => []
+    :nothing_needed => []
   }
 }

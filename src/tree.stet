@@ -1,11 +1,11 @@
 // The tree of one family's prefixes that are worth having as entries.
 //
-// Each node looks after a region, and its core is the smallest prefix that holds all that's wanted
-// there. Its merger is the narrowest allowed entry over the core, since a wider one could only let
-// in more. Its children look after the core's halves. A leaf's core is wanted in full, or has no
-// allowed length below it. If nothing is wanted, the tree is one leaf that needs no entries.
-//
-// A core also holds its region's kept prefixes. Each is a leaf, and no node above it has a merger.
+// An address is needed if it's wanted or kept. Each node looks after a region, and its core is the
+// smallest prefix that holds all that's needed there. Its merger is the narrowest allowed entry
+// over the core, since a wider one could only let in more. Its children look after the core's
+// halves. A leaf's core is wanted in full, is a kept prefix, or has no allowed length below it. No
+// node above a kept prefix has a merger. If nothing is needed, the tree is one leaf with no
+// entries.
 import ./policy {
   Entry, Policy, covers, halves_are_separate, has_one_over, spending_grows, spending_splits,
   spent_on, stays_within,
@@ -31,9 +31,9 @@ pub type Tree {
 
 // How a tree can be covered without its merger.
 pub type Parts =
-  | nothing_wanted
+  | nothing_needed
   | indivisible
-  | tiles(Frozen<Tiling>)  // Few nodes have one, so it's kept out of line.
+  | tiles(Frozen<Tiling>)  // Few nodes have one, so it's stored out of line.
   | halves(Frozen<Halves>)
 
 pub data Halves { left: Tree, right: Tree }
@@ -44,7 +44,7 @@ spec fn Parts.fewest(self) -> Int {
 
 spec fn Parts.most(self) -> Int {
   match self {
-    :nothing_wanted => 0
+    :nothing_needed => 0
     :indivisible => 1
     :tiles(tiling) => 1 << (tiling.prefix.host_bits - tiling.host_bits)
     :halves(both) => both.left.most.value() + both.right.most.value()
@@ -54,7 +54,7 @@ spec fn Parts.most(self) -> Int {
 // A merger has fewer entries than any other choice.
 spec fn Parts.go_with(self, merged: Entry?) -> Bool {
   match self {
-    :nothing_wanted => merged is none
+    :nothing_needed => merged is none
     :indivisible => merged is not none
     :tiles(_) | :halves(_) => @fewest() > 1
   }
@@ -62,7 +62,7 @@ spec fn Parts.go_with(self, merged: Entry?) -> Bool {
 
 // The tree is right about this policy, within its own region.
 pub spec fn Tree.fits(self, policy: Policy) -> Bool {
-  if @parts is :nothing_wanted { return not policy.needs_some(@region) }
+  if @parts is :nothing_needed { return not policy.needs_some(@region) }
 
   is_core(policy, @region, @core) and is_merger(policy, @region, @core, @merged) and match @parts {
     :halves(both) => both.left.fits(policy)
@@ -116,7 +116,7 @@ pub fn Tree.of(policy: Policy, family: Family) -> Tree {
     return grow(policy, whole)
   }
 
-  node(whole, whole, none, :nothing_wanted)
+  node(whole, whole, none, :nothing_needed)
 }
 
 // Returns the tree for the wanted and kept addresses in `region`, which has to have some.
@@ -206,7 +206,7 @@ inline fn node(region: Prefix, core: Prefix, merged: Entry?, take parts: Parts) 
   proved require parts.go_with(merged)
 
   (fewest, most) = match parts {
-    :nothing_wanted => (wide.zero, wide.zero)
+    :nothing_needed => (wide.zero, wide.zero)
     :indivisible => (wide.one, wide.one)
     :tiles(tiling) => (tiling.size(), tiling.size())
     :halves(both) =>

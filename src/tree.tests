@@ -6,7 +6,7 @@ fn outline(tree: Tree) -> Text {
   match tree.parts {
     :halves(both) => "{merged}({outline(both.left)} {outline(both.right)})"
     :tiles(tiling) => "{merged}({tiling.prefix} in {tiling.size().digits()})"
-    :indivisible | :nothing_wanted => merged
+    :indivisible | :nothing_needed => merged
   }
 }
 

@@ -21,9 +21,9 @@ proof fn counts_join(v4: [Entry], v6: [Entry]) {
   claim count_in(v4 + v6, :v4) == v4.size and count_in(v4 + v6, :v6) == v6.size
 }
 
-// The list keeps the policy, with just these counts.
+// The list obeys the policy, with just these counts.
 spec fn has_counts(list: [Entry], policy: Policy, extra: Int, v4_size: Int, v6_size: Int) -> Bool {
-  policy.is_kept_by(list)
+  policy.is_obeyed_by(list)
     and policy.extra_under(list) == extra
     and count_in(list, :v4) == v4_size
     and count_in(list, :v6) == v6_size
@@ -43,12 +43,12 @@ proof fn families_join(policy: Policy, v4: [Entry], v6: [Entry]) {
     is_in_a_family(prefix)
   }
 
-  policy.allowed_cover_is_kept(v4 + v6)
+  policy.allowed_cover_obeys(v4 + v6)
   policy.extras_add_up(v4 + v6, 1 << 129)
 }
 
 proof fn kept_entries_stand_alone(policy: Policy, list: [Entry]) {
-  require policy.is_kept_by(list) and are_in_order(list)
+  require policy.is_obeyed_by(list) and are_in_order(list)
   claim every prefix in policy.kept.prefixes { stands_alone(prefix, list) } by {
     prove policy.kept.has(prefix.start.value())
     prove covers(list, prefix.start.value())
@@ -119,7 +119,7 @@ spec fn are_shortfalls(
 }
 
 proof fn family_needs_fewest(policy: Policy, list: [Entry], tree: Tree, family: Family) {
-  require tree.is_for(policy, family) and policy.is_kept_by(list)
+  require tree.is_for(policy, family) and policy.is_obeyed_by(list)
   claim count_in(list, family) >= tree.fewest.value()
 
   families_are_separate(list, family)
@@ -137,7 +137,7 @@ proof fn shortfalls_are_exact(
   require are_shortfalls(shortfalls, limits, v4.fewest.value(), v6.fewest.value())
   claim every shortfall in shortfalls {
     every other: Candidate {
-      if policy.is_kept_by(other.entries) {
+      if policy.is_obeyed_by(other.entries) {
         count_in(other.entries, shortfall.family) >= shortfall.smallest.value()
       }
     }
@@ -147,7 +147,7 @@ proof fn shortfalls_are_exact(
   }
 
   claim any other: Candidate {
-    policy.is_kept_by(other.entries)
+    policy.is_obeyed_by(other.entries)
       and is_met_once_raised(limits, :v4, shortfalls, other.entries)
       and is_met_once_raised(limits, :v6, shortfalls, other.entries)
       and is_met_once_raised(limits, none, shortfalls, other.entries)
@@ -228,7 +228,7 @@ spec fn Solved.gives(self, split: Split, raised: Family?) -> Bool {
 }
 
 proof fn Solved.share_is_unbeaten(self, split: Split, raised: Family?, list: [Entry]) {
-  require @gives(split, raised) and @policy.is_kept_by(list) and @limits.are_met_by(list, raised)
+  require @gives(split, raised) and @policy.is_obeyed_by(list) and @limits.are_met_by(list, raised)
   claim split.total.is_as_good_as(@policy.extra_under(list), list.size)
 
   families_add_up(list)
@@ -246,7 +246,7 @@ proof fn Solved.share_is_unbeaten(self, split: Split, raised: Family?, list: [En
 proof fn Solved.share_is_best(self, split: Split, raised: Family?) {
   require @gives(split, raised)
   claim every other: Candidate {
-    if @policy.is_kept_by(other.entries) and @limits.are_met_by(other.entries, raised) {
+    if @policy.is_obeyed_by(other.entries) and @limits.are_met_by(other.entries, raised) {
       split.total.is_as_good_as(@policy.extra_under(other.entries), other.entries.size)
     }
   } by {

@@ -1,13 +1,13 @@
 // Lemmas about what a list of entries covers.
 part of policy
 
-pub proof fn Policy.allowed_cover_is_kept(self, entries: [Entry]) {
+pub proof fn Policy.allowed_cover_obeys(self, entries: [Entry]) {
   require every entry in entries { @allows(entry) }
   require every address: Address {
     if @needs(address.number) { covers(entries, address.number) }
   }
 
-  claim @is_kept_by(entries)
+  claim @is_obeyed_by(entries)
 }
 
 pub proof fn Policy.extra_splits(self, entries: [Entry], from: Int, middle: Int, to: Int) {
@@ -80,7 +80,7 @@ pub proof fn spending_grows(list: [Entry], inner: Prefix, outer: Prefix) {
 }
 
 pub proof fn Policy.has_an_entry_on(self, list: [Entry], prefix: Prefix) {
-  require @is_kept_by(list) and @needs_some(prefix)
+  require @is_obeyed_by(list) and @needs_some(prefix)
   claim any entry in list { entry.prefix.meets(prefix) }
 }
 

@@ -28,7 +28,7 @@ proof fn groups_are_plain(groups: [Int], from: Int, to: Int) {
   if from < to { groups_are_plain(groups, from, to - 1) }
 }
 
-proof fn numbers_are_kept(family: Family, position: Wide) {
+proof fn number_reads_back(family: Family, position: Wide) {
   require family.has(position.value())
   claim position_of(address_numbered(position.value())) == position
   claim (address_numbered(position.value()) is :v4(_)) == (family == :v4)

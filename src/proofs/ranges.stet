@@ -68,7 +68,7 @@ proof fn all_is_read(text: [u8]) {
 pub proof fn empty_or_commented(contents: [u8]) {
   claim if said_in_file(contents).size == 0 { is_empty_file(contents) != contents.has('#') }
 
-  what_decoding_keeps(contents)
+  what_decoding_preserves(contents)
   text = contents.utf8_lossy().bytes
   start = if text.starts_with(byte_order_mark) { byte_order_mark.size } else { 0 }
   if said_in_file(contents).size == 0 and not contents.has('#') {
@@ -80,7 +80,7 @@ pub proof fn empty_or_commented(contents: [u8]) {
 }
 
 // 0xbd is the last byte of U+FFFD, which stands for what isn't UTF-8.
-proof fn what_decoding_keeps(contents: [u8]) {
+proof fn what_decoding_preserves(contents: [u8]) {
   claim contents.utf8_lossy().bytes.has('#') == contents.has('#')
   claim contents.utf8_lossy().bytes == contents or contents.utf8_lossy().bytes.has(0xbd)
   decreases contents.size
@@ -88,7 +88,7 @@ proof fn what_decoding_keeps(contents: [u8]) {
   if contents.size > 0 {
     utf8_lossy_step(contents)
     size = utf8_first_size(contents)
-    what_decoding_keeps(contents[size..])
+    what_decoding_preserves(contents[size..])
   }
 }
 

@@ -2,7 +2,7 @@
 part of search
 
 pub proof fn Table.is_unbeaten(self, tree: Tree, policy: Policy, list: [Entry]) {
-  require @is_for(tree) and tree.fits(policy) and policy.is_kept_by(list)
+  require @is_for(tree) and tree.fits(policy) and policy.is_obeyed_by(list)
   require stays_within(list, tree.region) and spent_on(list, tree.region) <= @high
   claim is_matched(
     @steps,
@@ -11,7 +11,7 @@ pub proof fn Table.is_unbeaten(self, tree: Tree, policy: Policy, list: [Entry]) 
     spent_on(list, tree.region),
   )
 
-  if tree.parts is not :nothing_wanted { tree.is_merged_or_split(policy, list) }
+  if tree.parts is not :nothing_needed { tree.is_merged_or_split(policy, list) }
   if tree.parts is :halves(both) and not tree.is_no_better_than_merged(policy, list) {
     (left, right) = (both.left, both.right)
     left.needs_fewest(policy, list)

@@ -33,7 +33,7 @@ spec fn Tiling.is_coarser_than(self, list: [Entry]) -> Bool {
 }
 
 proof fn Tiling.is_needed_by_narrow_entries(self, policy: Policy, list: [Entry]) {
-  require @fits(policy) and policy.is_kept_by(list) and @is_coarser_than(list)
+  require @fits(policy) and policy.is_obeyed_by(list) and @is_coarser_than(list)
   claim spent_on(list, @prefix) >= 1 << (@prefix.host_bits - @host_bits)
   decreases @prefix.host_bits
 
@@ -50,7 +50,7 @@ proof fn Tiling.is_needed_by_narrow_entries(self, policy: Policy, list: [Entry])
 }
 
 pub proof fn Tiling.is_needed(self, policy: Policy, list: [Entry]) {
-  require @fits(policy) and policy.is_kept_by(list) and not has_one_over(list, @prefix)
+  require @fits(policy) and policy.is_obeyed_by(list) and not has_one_over(list, @prefix)
   claim spent_on(list, @prefix) >= 1 << (@prefix.host_bits - @host_bits)
 
   prove every entry in list {

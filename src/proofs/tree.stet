@@ -49,7 +49,7 @@ proof fn one_over_is_no_better(
   merged: Entry?,
 ) {
   require is_merger(policy, region, core, merged) and core.is_inside(region)
-  require policy.is_kept_by(list) and stays_within(list, region) and has_one_over(list, core)
+  require policy.is_obeyed_by(list) and stays_within(list, region) and has_one_over(list, core)
   claim merged is some(entry) and entry.extra.value() <= policy.extra_in(list, region)
 
   if list.first_where(entry => core.is_inside(entry.prefix)) is some(over) {
@@ -66,8 +66,8 @@ proof fn one_over_is_no_better(
 
 // A list either does no better than the merger, or spends separate entries on the tree's parts.
 pub proof fn Tree.is_merged_or_split(self, policy: Policy, list: [Entry]) {
-  require @fits(policy) and @parts is not :nothing_wanted
-  require policy.is_kept_by(list) and stays_within(list, @region)
+  require @fits(policy) and @parts is not :nothing_needed
+  require policy.is_obeyed_by(list) and stays_within(list, @region)
   claim spent_on(list, @region) >= 1
   claim @is_no_better_than_merged(policy, list) or match @parts {
     :halves(both) => stays_within(list, both.left.region)
@@ -96,10 +96,10 @@ pub proof fn Tree.is_merged_or_split(self, policy: Policy, list: [Entry]) {
 }
 
 pub proof fn Tree.needs_fewest(self, policy: Policy, list: [Entry]) {
-  require @fits(policy) and policy.is_kept_by(list) and stays_within(list, @region)
+  require @fits(policy) and policy.is_obeyed_by(list) and stays_within(list, @region)
   claim spent_on(list, @region) >= @fewest.value()
 
-  if @parts is not :nothing_wanted { @is_merged_or_split(policy, list) }
+  if @parts is not :nothing_needed { @is_merged_or_split(policy, list) }
   if @merged is none and @parts is :halves(both) {
     both.left.needs_fewest(policy, list)
     both.right.needs_fewest(policy, list)
@@ -108,7 +108,7 @@ pub proof fn Tree.needs_fewest(self, policy: Policy, list: [Entry]) {
 
 pub spec fn Tree.is_covered_by_its_choices(self, policy: Policy) -> Bool {
   (if @merged is some(entry) { policy.is_cover([entry], @region) }) and match @parts {
-    :nothing_wanted => policy.is_cover([], @region)
+    :nothing_needed => policy.is_cover([], @region)
     :indivisible => true
     :tiles(tiling) => policy.is_cover(tiling.listing(), @region)
     :halves(both) => policy.divides(@region, both.left.region, both.right.region)
@@ -125,7 +125,7 @@ pub proof fn Tree.choices_cover(self, policy: Policy) {
 pub proof fn Tree.choices_exist(self, policy: Policy) {
   require @fits(policy)
   claim if @merged is some(entry) { policy.has_cover(@region, entry.extra.value(), 1) }
-  claim if @parts is :nothing_wanted | :tiles(_) { policy.has_cover(@region, 0, @most.value()) }
+  claim if @parts is :nothing_needed | :tiles(_) { policy.has_cover(@region, 0, @most.value()) }
 
   @choices_cover(policy)
 }
