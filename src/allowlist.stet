@@ -1,5 +1,5 @@
 // Squeezes what's wanted into a limited number of entries.
-import ./limits { Limits, count_in }
+import ./limits { Bonus, Limits, count_in, no_bonus }
 import ./policy {
   Candidate, Entry, Policy, are_in_order, covers, spent_on, stays_within, total_extra,
 }
@@ -46,7 +46,7 @@ pub fn squeeze(policy: Policy, limits: Limits) -> Allowlist {
   // Every wanted address is covered and no forbidden one is, by allowed lengths and within every
   // limit.
   claim if succeeds {
-    policy.is_obeyed_by(result.entries) and limits.are_met_by(result.entries, none)
+    policy.is_obeyed_by(result.entries) and limits.are_met_by(result.entries, no_bonus())
   }
 
   // The counts are exact, and no address is under two entries.
@@ -63,13 +63,15 @@ pub fn squeeze(policy: Policy, limits: Limits) -> Allowlist {
   }
 
   // No list does better.
-  claim if succeeds { limits.need_at_least(policy, result.extra.value(), none) }
+  claim if succeeds {
+    limits.need_at_least(policy, result.extra.value(), no_bonus())
+  }
 
   // Nor does a shorter list do as well.
   claim if succeeds {
     every other: Candidate {
       if policy.is_obeyed_by(other.entries)
-          and limits.are_met_by(other.entries, none)
+          and limits.are_met_by(other.entries, no_bonus())
           and other.entries.size < result.entries.size {
         policy.extra_under(other.entries) > result.extra.value()
       }
@@ -79,9 +81,10 @@ pub fn squeeze(policy: Policy, limits: Limits) -> Allowlist {
   // One more entry can save just what it says in one family, and no more in either.
   claim if succeeds {
     extra = result.extra.value() - result.saving.value()
-    (limits.can_reach(policy, extra, :v4) or limits.can_reach(policy, extra, :v6))
-      and limits.need_at_least(policy, extra, :v4)
-      and limits.need_at_least(policy, extra, :v6)
+    (for_v4, for_v6) = (Bonus { v4: 1, v6: 0 }, Bonus { v4: 0, v6: 1 })
+    (limits.can_reach(policy, extra, for_v4) or limits.can_reach(policy, extra, for_v6))
+      and limits.need_at_least(policy, extra, for_v4)
+      and limits.need_at_least(policy, extra, for_v6)
   }
 
   // A refusal names limits that were given, each with a larger number that no list can go below.
@@ -117,13 +120,13 @@ pub fn squeeze(policy: Policy, limits: Limits) -> Allowlist {
 
   v4_table = family_table(v4, v6, limits.v4, limits.total)
   v6_table = family_table(v6, v4, limits.v6, limits.total)
-  best = share(v4_table, v6_table, limits, none)
-  with_v4 = share(v4_table, v6_table, limits, :v4)
-  with_v6 = share(v4_table, v6_table, limits, :v6)
+  best = share(v4_table, v6_table, limits, Bonus { v4: 0, v6: 0 })
+  with_v4 = share(v4_table, v6_table, limits, Bonus { v4: 1, v6: 0 })
+  with_v6 = share(v4_table, v6_table, limits, Bonus { v4: 0, v6: 1 })
   spec solved = Solved { policy, limits, v4, v6, v4_table, v6_table }
-  proof solved.share_is_best(best, none)
-  proof solved.share_is_best(with_v4, :v4)
-  proof solved.share_is_best(with_v6, :v6)
+  proof solved.share_is_best(best, no_bonus())
+  proof solved.share_is_best(with_v4, Bonus { v4: 1, v6: 0 })
+  proof solved.share_is_best(with_v6, Bonus { v4: 0, v6: 1 })
 
   v4_entries = search.choose(v4, v4_table, best.left)
   v6_entries = search.choose(v6, v6_table, best.right)
@@ -158,29 +161,26 @@ fn family_table(tree: Tree, other: Tree, own_limit: Size?, total: Size) -> Table
   Table.of(tree, low, high + 1)
 }
 
-// Shares the entries between the families. The one that's `raised` may have one more.
-fn share(v4: Table, v6: Table, limits: Limits, raised: Family?) -> Split {
+// Shares the entries between the families.
+fn share(v4: Table, v6: Table, limits: Limits, bonus: Bonus) -> Split {
   proved require are_steps(v4.steps) and are_steps(v6.steps)
-  claim is_best_share(result, v4.steps, v6.steps, limits, raised)
+  claim is_best_share(result, v4.steps, v6.steps, limits, bonus)
 
   scores.best_split(
-    steps_within(v4.steps, limits.v4, raised == :v4),
-    steps_within(v6.steps, limits.v6, raised == :v6),
-    if raised is none { limits.total } else { limits.total + 1 },
+    steps_within(v4.steps, limits.v4.map(limit => limit + bonus.v4)),
+    steps_within(v6.steps, limits.v6.map(limit => limit + bonus.v6)),
+    limits.total + bonus.v4 + bonus.v6,
   ) else panic("the limits are large enough")
 }
 
-fn steps_within(steps: [Score], own_limit: Size?, is_raised: Bool) -> [Score] {
+fn steps_within(steps: [Score], budget: Int?) -> [Score] {
   proved require are_steps(steps)
   claim are_steps(result)
-  claim every step in result {
-    steps.has(step) and is_within(step.size, own_limit, is_raised)
-  }
-
+  claim every step in result { steps.has(step) and is_within(step.size, budget) }
   claim every step in steps {
-    if is_within(step.size, own_limit, is_raised) { result.has(step) }
+    if is_within(step.size, budget) { result.has(step) }
   }
 
-  limit = own_limit else return steps
-  steps[..scores.count_within(steps, if is_raised { limit + 1 } else { limit })]
+  most = budget else return steps
+  steps[..scores.count_within(steps, most)]
 }

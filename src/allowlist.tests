@@ -218,7 +218,7 @@ fn World.fewest(self) -> Int {
   @costs().find_where(cost => cost is not none) else panic("an entry for each address is enough")
 }
 
-fn World.raised(self) -> Size? { @limit.map(limit => limit + 1) }
+fn World.one_more(self) -> Size? { @limit.map(limit => limit + 1) }
 
 // Returns the extra addresses and the size of the best list.
 fn best_share(v4: World, v6: World, limits: Limits) -> (Int, Int) {
@@ -270,8 +270,8 @@ fn expect_to_agree(v4: World, v6: World) {
 
     list = squeeze(policy, limits)
     (extra, size) = best_share(v4, v6, limits)
-    with_v4 = best_share(v4, v6, Limits { ..limits, total: total + 1, v4: v4.raised() }).0
-    with_v6 = best_share(v4, v6, Limits { ..limits, total: total + 1, v6: v6.raised() }).0
+    with_v4 = best_share(v4, v6, Limits { ..limits, total: total + 1, v4: v4.one_more() }).0
+    with_v6 = best_share(v4, v6, Limits { ..limits, total: total + 1, v6: v6.one_more() }).0
     expect (list.extra, list.entries.size) == (wide_of(extra), size)
     expect list.saving == wide_of(max(extra - with_v4, extra - with_v6))
     expect list.entries.count(entry => entry.prefix.family == :v4) <= (limits.v4 else total)

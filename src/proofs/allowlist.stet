@@ -97,8 +97,7 @@ spec fn is_met_or_listed(
   family: Family?,
   needed: Int,
 ) -> Bool {
-  is_within(needed, limits.on(family), false)
-    or any shortfall in shortfalls { shortfall.family == family }
+  is_within(needed, limits.on(family)) or any shortfall in shortfalls { shortfall.family == family }
 }
 
 // These are just the limits that are below what the families need.
@@ -164,18 +163,14 @@ proof fn shortfalls_are_exact(
   )
 }
 
-spec fn is_within(size: Int, limit: Size?, is_raised: Bool) -> Bool {
-  if limit is some(most) {
-    size <= most + (if is_raised { 1 } else { 0 })
-  } else {
-    true
-  }
+spec fn is_within(size: Int, limit: Int?) -> Bool {
+  if limit is some(most) { size <= most } else { true }
 }
 
-spec fn are_within(v4_size: Int, v6_size: Int, limits: Limits, raised: Family?) -> Bool {
-  is_within(v4_size, limits.v4, raised == :v4)
-    and is_within(v6_size, limits.v6, raised == :v6)
-    and is_within(v4_size + v6_size, limits.total, raised is not none)
+spec fn are_within(v4_size: Int, v6_size: Int, limits: Limits, bonus: Bonus) -> Bool {
+  is_within(v4_size - bonus.v4, limits.v4)
+    and is_within(v6_size - bonus.v6, limits.v6)
+    and v4_size + v6_size <= limits.total + bonus.v4 + bonus.v6
 }
 
 spec fn is_best_share(
@@ -183,13 +178,13 @@ spec fn is_best_share(
   v4: [Score],
   v6: [Score],
   limits: Limits,
-  raised: Family?,
+  bonus: Bonus,
 ) -> Bool {
   split.is_of(v4, v6)
-    and are_within(split.left.size, split.right.size, limits, raised)
+    and are_within(split.left.size, split.right.size, limits, bonus)
     and every a in v4 {
       every b in v6 {
-        if are_within(a.size, b.size, limits, raised) {
+        if are_within(a.size, b.size, limits, bonus) {
           split.total.is_as_good_as(a.extra.value() + b.extra.value(), a.size + b.size)
         }
       }
@@ -204,9 +199,9 @@ spec fn is_family_table(
   total: Int,
 ) -> Bool {
   table.is_for(tree)
-    and is_within(table.low, own_limit, false)
+    and is_within(table.low, own_limit)
     and table.low <= max(total - other.most.value(), 0)
-    and (table.high > total - other.fewest.value() or not is_within(table.high, own_limit, false))
+    and (table.high > total - other.fewest.value() or not is_within(table.high, own_limit))
 }
 
 // All that `squeeze` has worked out by the time that it shares the entries.
@@ -219,16 +214,16 @@ spec data Solved {
   v6_table: Table,
 }
 
-spec fn Solved.gives(self, split: Split, raised: Family?) -> Bool {
+spec fn Solved.gives(self, split: Split, bonus: Bonus) -> Bool {
   @v4.is_for(@policy, :v4)
     and @v6.is_for(@policy, :v6)
     and is_family_table(@v4_table, @v4, @v6, @limits.v4, @limits.total)
     and is_family_table(@v6_table, @v6, @v4, @limits.v6, @limits.total)
-    and is_best_share(split, @v4_table.steps, @v6_table.steps, @limits, raised)
+    and is_best_share(split, @v4_table.steps, @v6_table.steps, @limits, bonus)
 }
 
-proof fn Solved.share_is_unbeaten(self, split: Split, raised: Family?, list: [Entry]) {
-  require @gives(split, raised) and @policy.is_obeyed_by(list) and @limits.are_met_by(list, raised)
+proof fn Solved.share_is_unbeaten(self, split: Split, bonus: Bonus, list: [Entry]) {
+  require @gives(split, bonus) and @policy.is_obeyed_by(list) and @limits.are_met_by(list, bonus)
   claim split.total.is_as_good_as(@policy.extra_under(list), list.size)
 
   families_add_up(list)
@@ -243,17 +238,17 @@ proof fn Solved.share_is_unbeaten(self, split: Split, raised: Family?, list: [En
   prove every b in @v6_table.steps { b.size <= @v6.most.value() }
 }
 
-proof fn Solved.share_is_best(self, split: Split, raised: Family?) {
-  require @gives(split, raised)
+proof fn Solved.share_is_best(self, split: Split, bonus: Bonus) {
+  require @gives(split, bonus)
   claim every other: Candidate {
-    if @policy.is_obeyed_by(other.entries) and @limits.are_met_by(other.entries, raised) {
+    if @policy.is_obeyed_by(other.entries) and @limits.are_met_by(other.entries, bonus) {
       split.total.is_as_good_as(@policy.extra_under(other.entries), other.entries.size)
     }
   } by {
-    @share_is_unbeaten(split, raised, other.entries)
+    @share_is_unbeaten(split, bonus, other.entries)
   }
 
-  claim @limits.can_reach(@policy, split.total.extra.value(), raised)
+  claim @limits.can_reach(@policy, split.total.extra.value(), bonus)
 
   @v4_table.can_be_had(@v4, @policy, split.left)
   @v6_table.can_be_had(@v6, @policy, split.right)  // The list joins a cover of each family.
