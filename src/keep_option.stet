@@ -34,6 +34,10 @@ fn prefix_of(text: Str, reading: Reading) -> Prefix {
       span = span_of(bounds)
       whole = if bounds.first.size == 4 { Prefix.whole(:v4) } else { Prefix.whole(:v6) }
       prefix = whole.narrowed_to(span)
+
+      // The dash is what refuses a range, even one that spans just one prefix. Without a dash,
+      // Python should always have read a prefix, but that isn't proved. Comparing the spans makes
+      // sure that a wrong answer is never widened and then kept.
       if text.has('-') or prefix.span() != span {
         fail BadPrefix { text, reason: "is a range, not an address or a prefix" }
       }

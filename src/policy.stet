@@ -109,9 +109,8 @@ pub data Conflict { address: Wide }
 // Every allowed entry that has the wanted address has the forbidden one, so no list would do.
 pub data Blocked { wanted: Wide, forbidden: Wide }
 
-// No list may have this kept prefix. It holds the forbidden address, or if there's none, its length
-// isn't allowed.
-pub data Unkeepable { prefix: Prefix, forbidden: Wide? }
+// Why no list may have a kept prefix.
+pub type Unkeepable = bad_length(Prefix) | holds_forbidden(Prefix, address: Wide)
 
 pub fn Policy.of(
   wanted: [Span],
@@ -145,13 +144,14 @@ pub fn Policy.of(
       and are_inseparable(lengths, address.value(), neighbor.value())
   }
 
-  claim if fails Unkeepable { prefix, forbidden: inside } {
+  claim if fails Unkeepable.bad_length(prefix) {
+    kept.prefixes.has(prefix) and not lengths.has(prefix.family, prefix.host_bits)
+  }
+
+  claim if fails Unkeepable.holds_forbidden(prefix, address) {
     kept.prefixes.has(prefix)
-      and if inside is some(address) {
-        prefix.has(address.value()) and spans.is_listed(forbidden, address.value())
-      } else {
-        not lengths.has(prefix.family, prefix.host_bits)
-      }
+      and prefix.has(address.value())
+      and spans.is_listed(forbidden, address.value())
   }
 
   wanted_set = AddressSet.of(wanted)
@@ -162,36 +162,32 @@ pub fn Policy.of(
     }
   }
 
-  policy = Policy { wanted: wanted_set, forbidden: forbidden_set, lengths, kept: nothing_kept }
-  if (policy.first_blocked(:v4) else policy.first_blocked(:v6)) is some(blocked) { fail blocked }
-  if policy.first_unkeepable(kept) is some(unkeepable) { fail unkeepable }
-
-  Policy { ..policy, kept }
-}
-
-fn Policy.first_unkeepable(self, kept: Kept) -> Unkeepable? {
-  claim if result is none {
-    every prefix in kept.prefixes { is_keepable(prefix, @forbidden, @lengths) }
+  for family in Family.all {
+    if first_blocked(wanted_set, forbidden_set, lengths, family) is some(blocked) { fail blocked }
   }
 
-  claim if result is some(found) { kept.prefixes.has(found.prefix) and @is_unkeepable(found) }
+  if first_unkeepable(kept, forbidden_set, lengths) is some(unkeepable) { fail unkeepable }
+
+  Policy { wanted: wanted_set, forbidden: forbidden_set, lengths, kept }
+}
+
+fn first_unkeepable(kept: Kept, forbidden: AddressSet, lengths: Lengths) -> Unkeepable? {
+  claim match result {
+    none => every prefix in kept.prefixes { is_keepable(prefix, forbidden, lengths) }
+    some(:bad_length(prefix)) =>
+      kept.prefixes.has(prefix) and not lengths.has(prefix.family, prefix.host_bits)
+    some(:holds_forbidden(prefix, address)) =>
+      kept.prefixes.has(prefix) and prefix.has(address.value()) and forbidden.has(address.value())
+  }
 
   for prefix in kept.prefixes {
-    if not @lengths.allows(prefix.family, prefix.host_bits) {
-      return Unkeepable { prefix, forbidden: none }
-    }
-
-    if @forbidden.overlaps(prefix.span()) {
-      return Unkeepable { prefix, forbidden: @forbidden.extent_in(prefix.span()).start }
+    if not lengths.allows(prefix.family, prefix.host_bits) { return :bad_length(prefix) }
+    if forbidden.overlaps(prefix.span()) {
+      return :holds_forbidden(prefix, forbidden.extent_in(prefix.span()).start)
     }
   }
 
   none
-}
-
-spec fn Policy.is_unkeepable(self, found: Unkeepable) -> Bool {
-  address = found.forbidden else return not @allows_length(found.prefix)
-  found.prefix.has(address.value()) and @forbidden.has(address.value())
 }
 
 // No prefix of an allowed length has `address` without `neighbor`.
@@ -202,31 +198,34 @@ pub spec fn are_inseparable(lengths: Lengths, address: Int, neighbor: Int) -> Bo
 }
 
 // Finds the lowest wanted address whose narrowest allowed entry has a forbidden one.
-fn Policy.first_blocked(self, family: Family) -> Blocked? {
-  claim if result is some(blocked) { @is_blocked(blocked) }
+fn first_blocked(
+  wanted: AddressSet,
+  forbidden: AddressSet,
+  lengths: Lengths,
+  family: Family,
+) -> Blocked? {
+  claim if result is some(blocked) {
+    wanted.has(blocked.wanted.value())
+      and forbidden.has(blocked.forbidden.value())
+      and are_inseparable(lengths, blocked.wanted.value(), blocked.forbidden.value())
+  }
 
-  host_bits = @lengths.narrowest_from(family, 0) else panic("a family has an allowed length")
+  host_bits = lengths.narrowest_from(family, 0) else panic("a family has an allowed length")
   if host_bits == 0 { return none }
 
   // Only the entries at a span's two ends have addresses that aren't wanted.
   whole = Prefix.whole(family)
-  for span in @wanted.touching(whole.span()) {
+  for span in wanted.touching(whole.span()) {
     for end in [span.start, span.end.minus(wide.one)] {
       narrowest = whole.part_at(end, host_bits)
-      if not @forbidden.overlaps(narrowest.span()) { continue }
+      if not forbidden.overlaps(narrowest.span()) { continue }
 
-      wanted = @wanted.extent_in(narrowest.span()).start
-      forbidden = @forbidden.extent_in(narrowest.span()).start
-      proof narrowest_is_inseparable(@lengths, narrowest, wanted.value(), forbidden.value())
-      return Blocked { wanted, forbidden }
+      address = wanted.extent_in(narrowest.span()).start
+      neighbor = forbidden.extent_in(narrowest.span()).start
+      proof narrowest_is_inseparable(lengths, narrowest, address.value(), neighbor.value())
+      return Blocked { wanted: address, forbidden: neighbor }
     }
   }
 
   none
-}
-
-spec fn Policy.is_blocked(self, blocked: Blocked) -> Bool {
-  @wanted.has(blocked.wanted.value())
-    and @forbidden.has(blocked.forbidden.value())
-    and are_inseparable(@lengths, blocked.wanted.value(), blocked.forbidden.value())
 }

@@ -35,9 +35,13 @@ test "the lowest kept prefix that no list may have is named" {
     ("10.0.0.0/24 2001::/16", "2001::/16", "2001::"),
   )
   prefix = prefixes_of(named)[0]
-  forbidden = spans_of(lowest_forbidden).first()?.start
+  expected: Unkeepable = match spans_of(lowest_forbidden).first() {
+    some(span) => :holds_forbidden(prefix, span.start)
+    none => :bad_length(prefix)
+  }
+
   _ = policy_of("10.0.0.7", "10.0.2.9 10.0.2.1 ::/0", "8-24", keep) catch Unkeepable(found) {
-    expect found == Unkeepable { prefix, forbidden }
+    expect found == expected
     return
   }
 

@@ -59,13 +59,11 @@ pub fn blocked(found: Blocked, wanted: [Range], forbidden: [Range]) -> Failure {
 }
 
 pub fn unkeepable(found: Unkeepable, forbidden: [Range]) -> Failure {
-  no_limit_works(
-    if found.forbidden is some(address) {
-      "--keep {found.prefix} overlaps {forbidding(address, forbidden)}"
-    } else {
-      "--keep {found.prefix} has a length that --{found.prefix.family.name}-lengths doesn't allow"
-    }
-  )
+  no_limit_works(match found {
+    :bad_length(prefix) =>
+      "--keep {prefix} has a length that --{prefix.family.name}-lengths doesn't allow"
+    :holds_forbidden(prefix, address) => "--keep {prefix} overlaps {forbidding(address, forbidden)}"
+  })
 }
 
 pub spec fn shortfall_line(shortfall: Shortfall) -> [u8] {
