@@ -180,10 +180,10 @@ test "a wanted range is split or widened to an allowed length" with scenarios {
     # One more entry would save 512 extra addresses.
 
     """
-  earlier = each("", " --v6-lengths 0")
+  v6_lengths = each("", " --v6-lengths 0")  // They make no difference to IPv4.
   with_tool(() => {
     write_file("wanted", "10.0.0.0/15\n10.4.0.0/24\n10.4.2.7\n")
-    expect run_command("wanted -n 3{earlier} --v4-lengths 16-24,8 --show-extra")
+    expect run_command("wanted -n 3{v6_lengths} --v4-lengths 16-24,8 --show-extra")
       == CommandResult { stdout: expected }
   })
 }
@@ -342,6 +342,7 @@ test "a bad --keep is refused by name, ahead of any file" with scenarios {
   (keep, problem) = each(
     ("10.0.3.1/24", "10.0.3.1/24 has stray host bits (its network is 10.0.3.0/24)"),
     ("10.0.3.0-10.0.3.255", "10.0.3.0-10.0.3.255 is a range, not an address or a prefix"),
+    ("10.0.3.0/33", "10.0.3.0/33 isn't an address or a prefix"),
     ("10.0.2.0/23 --keep 10.0.3.0/24", "10.0.2.0/23 overlaps --keep 10.0.3.0/24"),
     ("::/0 --keep ::1 --keep ten", "ten isn't an address or a prefix"),
   )
@@ -349,14 +350,6 @@ test "a bad --keep is refused by name, ahead of any file" with scenarios {
   with_tool(() => {
     write_file("wanted", "10.0.0.0/22\n")
     expect run_command("{file} --keep {keep} --limit {limit}") == refusal(2, ["--keep {problem}"])
-  })
-}
-
-test "a bad --keep isn't told that a range would do" with scenarios {
-  with_tool(() => {
-    write_file("wanted", "10.0.0.0/22\n")
-    expect run_command("wanted --keep 10.0.3.0/33 --limit 3")
-      == refusal(2, ["--keep 10.0.3.0/33 isn't an address or a prefix"])
   })
 }
 
@@ -556,8 +549,7 @@ fn empty_message(file: Str) -> Text {
 test "an empty forbidden file is refused" with scenarios {
   with_tool(() => {
     write_file("banned", "")
-    expect run_command("offices -n 1 --forbid banned")
-      == refusal(2, ["banned: the file is empty; if that's intended, put a comment in it"])
+    expect run_command("offices -n 1 --forbid banned") == refusal(2, [empty_message("banned")])
   })
 }
 
