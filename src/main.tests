@@ -2,7 +2,7 @@
 import addr { Addr, Net }
 import server/scenarios { CommandResult, run_command, start_command, write_file }
 
-fn with_tool(scene: fn()) {
+pub fn with_tool(scene: fn()) {
   scenarios.run(
     main,
     autostart: false,
@@ -19,8 +19,14 @@ fn with_tool(scene: fn()) {
   )
 }
 
-fn refusal(exit_code: u8, messages: [Str]) -> CommandResult {
+pub fn refusal(exit_code: u8, messages: [Str]) -> CommandResult {
   CommandResult { exit_code, stderr: messages.map(message => "allowlist: {message}\n").join("") }
+}
+
+pub fn entries_in(report: Str) -> List<Net> {
+  report.lines().filter(line => not line.starts_with("#")).map(line => {
+    addr.parse_net(line.cut(' ').0) else panic("a line that isn't a comment is an entry")
+  })
 }
 
 test "prints the list, each entry's extra addresses and what one more would save" with scenarios {
@@ -243,147 +249,6 @@ test "the smallest limits are exact, however large they are" with scenarios {
     write_file("wanted", "10.0.0.0/15\n::/0\n")
     expect run_command("wanted -n 60 --v4-lengths 16-32 --v4-limit 1 --v6-lengths 128")
       == refusal(1, messages)
-  })
-}
-
-test "a bad list of lengths is refused, and its option is named" with scenarios {
-  not_a_list = " must be a list of prefix lengths, such as 8,16-32"
-  (option, list, problem) = each(
-    ("--v4-lengths", "8,16-33", ": can't have a length above 32"),
-    ("--v4-lengths", "", not_a_list),
-    ("--v4-lengths", "24-16", not_a_list),
-    ("--v6-lengths", "64,", not_a_list),
-    ("--v6-lengths", "129", not_a_list),
-  )
-  with_tool(() => {
-    expect run_command("offices -n 5 {option}={list}")
-      == refusal(2, ["{option}{problem} (see --help)"])
-  })
-}
-
-test "a wanted range is split around a kept entry" with scenarios {
-  expected = """
-    10.0.0.0/23         # 0 extra addresses
-    10.0.2.0/24         # 0 extra addresses
-    10.0.3.0/24         # 0 extra addresses
-    # 3 entries (limit 3), 0 extra addresses in all.
-    # One more entry would save 0 extra addresses.
-
-    """
-  with_tool(() => {
-    write_file("wanted", "10.0.0.0/22\n")
-    expect run_command("wanted --keep 10.0.3.0/24 --limit 3") == CommandResult { stdout: expected }
-    expect run_command("wanted --keep 10.0.3.0/24 --limit 2")
-      == refusal(1, ["a limit of 2 can't be met; the smallest limit that works is 3"])
-  })
-}
-
-test "a kept entry is printed even if none of it is wanted" with scenarios {
-  expected = """
-    9.9.9.8/30          # 4 extra addresses
-    #   9.9.9.8-9.9.9.11
-    10.0.0.0/22         # 512 extra addresses
-    #   10.0.1.0-10.0.2.255
-    # 2 entries (limit 2), 516 extra addresses in all.
-    # One more entry would save 512 extra addresses.
-
-    """
-  with_tool(() => {
-    write_file("wanted", "10.0.0.0/24\n10.0.3.0/24\n")
-    expect run_command("wanted --keep 9.9.9.8/30 --limit 2 --show-extra")
-      == CommandResult { stdout: expected }
-  })
-}
-
-test "a kept entry isn't split, even with entries to spare" with scenarios {
-  expected = """
-    10.0.0.0/22         # 512 extra addresses
-    10.0.4.0/24         # 0 extra addresses
-    # 2 entries (limit 5), 512 extra addresses in all.
-    # One more entry would save 0 extra addresses.
-
-    """
-  with_tool(() => {
-    write_file("wanted", "10.0.0.0/24\n10.0.3.0-10.0.4.255\n")
-    expect run_command("wanted --keep 10.0.0.0/22 --limit 5") == CommandResult { stdout: expected }
-  })
-}
-
-test "either family may have kept entries, and one that's repeated counts once" with scenarios {
-  expected = """
-    10.0.0.0/22         # 512 extra addresses
-    192.0.2.7/32        # 0 extra addresses
-    2001:db8::/126      # 3 extra addresses
-    # IPv4: 2 entries (limit 2), 512 extra addresses.
-    # IPv6: 1 entry, 3 extra addresses.
-    # 3 entries (limit 4), 515 extra addresses in all.
-    # One more entry would save 512 extra addresses.
-
-    """
-  keep = "--keep 2001:db8::/126 --keep 192.0.2.7 --keep 192.0.2.7/32"
-  with_tool(() => {
-    write_file("wanted", "10.0.0.0/24\n10.0.2.0/24\n192.0.2.7\n2001:db8::1\n")
-    expect run_command("wanted {keep} --limit 4 --v4-limit 2") == CommandResult { stdout: expected }
-  })
-}
-
-test "a kept entry counts toward the limits, even if nothing is wanted" with scenarios {
-  messages = [
-    "an IPv6 limit of 0 can't be met; the smallest IPv6 limit that works is 1",
-    "a limit of 0 can't be met; the smallest limit that works is 1",
-  ]
-  with_tool(() => {
-    write_file("wanted", "# Nobody yet.\n")
-    expect run_command("wanted --keep ::/0 -n 0 --v6-limit 0") == refusal(1, messages)
-  })
-}
-
-test "a bad --keep is refused by name, ahead of any file" with scenarios {
-  (keep, problem) = each(
-    ("10.0.3.1/24", "10.0.3.1/24 has stray host bits (its network is 10.0.3.0/24)"),
-    ("10.0.3.0-10.0.3.255", "10.0.3.0-10.0.3.255 is a range, not an address or a prefix"),
-    ("10.0.3.0/33", "10.0.3.0/33 isn't an address or a prefix"),
-    ("10.0.2.0/23 --keep 10.0.3.0/24", "10.0.2.0/23 overlaps --keep 10.0.3.0/24"),
-    ("::/0 --keep ::1 --keep ten", "ten isn't an address or a prefix"),
-  )
-  (file, limit) = (each("wanted", "nowhere"), each(3, 5))
-  with_tool(() => {
-    write_file("wanted", "10.0.0.0/22\n")
-    expect run_command("{file} --keep {keep} --limit {limit}") == refusal(2, ["--keep {problem}"])
-  })
-}
-
-test "keeping a prefix doesn't override --forbid or the allowed lengths" with scenarios {
-  (options, problem) = each(
-    ("10.0.1.0/24 -f guests", "10.0.1.0/24 overlaps guests:1: 10.0.1.128/25, which is forbidden"),
-    ("10.0.0.7 --v4-lengths 8-24", "10.0.0.7/32 has a length that --v4-lengths doesn't allow"),
-    ("::/16 --v6-lengths 32-64", "::/16 has a length that --v6-lengths doesn't allow"),
-  )
-  limit = each(0, 9)
-  with_tool(() => {
-    expect run_command("offices -n {limit} --keep {options}")
-      == refusal(1, ["no limit works, since --keep {problem}"])
-  })
-}
-
-test "a kept prefix is refused for its lowest forbidden address" with scenarios {
-  message = "no limit works, since --keep 10.0.1.0/24"
-    + " overlaps banned:2: 10.0.1.128/26, which is forbidden"
-  with_tool(() => {
-    write_file("wanted", "10.0.0.0/24\n")
-    write_file("banned", "10.0.1.200\n10.0.1.128/26\n")
-    expect run_command("wanted --forbid banned --keep 10.0.1.0/24 --limit 9")
-      == refusal(1, [message])
-  })
-}
-
-test "a kept prefix with both faults is refused for its length" with scenarios {
-  message = "no limit works, since --keep 10.0.1.0/25 has a length that --v4-lengths doesn't allow"
-  with_tool(() => {
-    write_file("wanted", "10.0.0.0/24\n")
-    write_file("banned", "10.0.1.7\n")
-    expect run_command("wanted --forbid banned --keep 10.0.1.0/25 --v4-lengths 8-24 --limit 0")
-      == refusal(1, [message])
   })
 }
 
@@ -647,186 +512,6 @@ test "the first missing, bad or empty file is reported, and comments alone chang
   })
 }
 
-test "a wrong command line exits with 2" with scenarios {
-  arguments = each(
-    "hosts",
-    "-n 3",
-    "hosts -n -1",
-    "hosts -n many",
-    "hosts --v4-limit 3",
-    "hosts -n 3 --v4-limit -1",
-    "hosts -n 3 --v6-limit many",
-    "hosts -n 3 --keep",
-  )
-  with_tool(() => {
-    result = run_command(arguments)
-    expect result.exit_code == 2 and result.stdout == ""
-  })
-}
-
-fn repeat_message(option: Str) -> Text { "{option} was given twice (see --help)" }
-
-test "a second limit or list of lengths doesn't replace the first" with scenarios {
-  (wanted, arguments, option) = each(
-    ("10.0.0.0/22\n", "wanted --limit 4 --v4-lengths 24 --v4-lengths 8", "--v4-lengths"),
-    ("10.0.0.0/24\n10.0.2.0/24\n10.0.4.0/24\n10.0.6.0/24\n", "-n1 wanted --limit=4", "--limit"),
-  )
-  with_tool(() => {
-    write_file("wanted", wanted)
-    expect run_command(arguments) == refusal(2, [repeat_message(option)])
-  })
-}
-
-test "a repeat is refused in any spelling and with any value, ahead of any file" with scenarios {
-  option = each("--limit", "--v4-limit", "--v6-limit", "--v4-lengths", "--v6-lengths")
-  var spellings: List<Text> = ["{option} ", "{option}="]
-  if option == "--limit" { spellings += ["-n ", "-n"] }
-  (first, second) = (each(spellings), each(spellings))
-  value = each("24", "8", "bad")
-  limit = if option == "--limit" { "" } else { " -n 9" }
-  with_tool(() => {
-    expect run_command("{first}{value} nowhere{limit} {second}24")
-      == refusal(2, [repeat_message(option)])
-  })
-}
-
-test "the other options may be repeated" with scenarios {
-  options = "-f guests --keep ::1 --show-extra"
-  with_tool(() => {
-    result = run_command("offices hosts -n 4 {options} {options}")
-    expect result.exit_code == 0 and result == run_command("offices hosts -n 4 {options}")
-  })
-}
-
-test "each limit and list may be given once, and a file after -- is no repeat" with scenarios {
-  expected = """
-    10.0.0.0/24         # 0 extra addresses
-    10.0.1.0/24         # 0 extra addresses
-    2001:db8::/64       # 0 extra addresses
-    # IPv4: 2 entries (limit 2), 0 extra addresses.
-    # IPv6: 1 entry (limit 2), 0 extra addresses.
-    # 3 entries (limit 4), 0 extra addresses in all.
-    # One more entry would save 0 extra addresses.
-
-    """
-  options = "-n 4 --v4-limit 2 --v6-limit 2 --v4-lengths 24 --v6-lengths 64"
-  with_tool(() => {
-    write_file("--limit=9", "10.0.0.0/23\n2001:db8::/64\n")
-    expect run_command("{options} -- --limit=9") == CommandResult { stdout: expected }
-  })
-}
-
-fn unclear_message(file: Str) -> Text {
-  "can't tell if {file} is wanted or forbidden. Give each forbidden file its own"
-    + " --forbid, and name the wanted files first or after -- (see --help)"
-}
-
-// The shell turns `--forbid banned/*` into words like these.
-test "a second file after one --forbid isn't taken for a wanted one" with scenarios {
-  with_tool(() => {
-    expect run_command("offices -n 9 --forbid guests printer")
-      == refusal(2, [unclear_message("printer")])
-  })
-}
-
-test "a file straight after a forbidden one is refused, even if no other is wanted" with scenarios {
-  with_tool(() => {
-    write_file("banned/a", "10.0.1.0/24\n")
-    write_file("banned/b", "10.0.9.0/24\n")
-    expect run_command("-n 3 --forbid banned/a banned/b")
-      == refusal(2, [unclear_message("banned/b")])
-    expect run_command("--forbid=banned/a offices -n 3") == refusal(2, [unclear_message("offices")])
-  })
-}
-
-test "a wanted file may follow a forbidden one after --" with scenarios {
-  expected = """
-    10.0.0.0/24         # 0 extra addresses
-    10.0.2.0/23         # 128 extra addresses
-    # 2 entries (limit 2), 128 extra addresses in all.
-    # One more entry would save 128 extra addresses.
-
-    """
-  with_tool(() => {
-    write_file("wanted", "10.0.0.0/24\n10.0.2.0/24\n10.0.3.0/25\n")
-    write_file("banned", "10.0.1.0/24\n")
-    expect run_command("-n 2 --forbid banned -- wanted") == CommandResult { stdout: expected }
-  })
-}
-
-test "after --, every file is wanted, whatever its name" with scenarios {
-  with_tool(() => {
-    write_file("-f", "#")
-    result = run_command("-n 9 -f guests -- -f offices hosts")
-    expect result.exit_code == 0 and result == run_command("offices hosts -n 9 -f guests")
-  })
-}
-
-// A part of a command line, by what its author means. `forbidden` is one option, and the files that
-// a pattern or a variable gave it.
-type FileCount = Int where 1 <= it <= 3
-type Part = wanted | forbidden(Spelling, FileCount) | limit | show_extra
-type Parts = List<Part> where it.size <= 5
-
-table Spelling | option: Str {
-  short        | "-f "
-  long         | "--forbid "
-  joined_short | "-f"
-  joined_long  | "--forbid="
-}
-
-// Writes a file for each of a part's names. Each has an address that no other file has.
-fn write_part(at: Int, part: Part) -> Text {
-  (option, count) = match part {
-    :wanted => ("", 1)
-    :forbidden(spelling, files) => (spelling.option, files)
-    :limit => ("-n 99", 0)
-    :show_extra => ("--show-extra", 0)
-  }
-
-  for file in 0..count { write_file("p{at}.{file}", "10.0.{at}.{file}") }
-  option + List.filled_by(count, file => "p{at}.{file}").join(" ")
-}
-
-// Returns the first file whose name comes straight after a forbidden file's.
-fn first_unclear(parts: [Part]) -> Text? {
-  for at, part in parts {
-    :forbidden(_, count) = part else continue
-    if count > 1 { return "p{at}.1" }
-    if parts.get(at + 1) is some(:wanted) { return "p{at + 1}.0" }
-  }
-
-  none
-}
-
-test "however the files are named, the list has the wanted ones and no other" (
-  before: Parts,
-  after: Parts,
-) with scenarios {
-  // The wanted file may come between the others, or after --, or be left out.
-  place = each("between", "after --", "left out")
-  var parts = if place == "between" { before + [Part.wanted] + after } else { before + after }
-  if not parts.has(:limit) { parts.insert(each(0, before.size, parts.size), :limit) }
-  unclear = first_unclear(parts)
-  if place == "after --" { parts.push(:wanted) }
-  wanted = List.filled_by(parts.size, at => at).filter(at => parts[at] == :wanted)
-
-  with_tool(() => {
-    var words = List.filled_by(parts.size, at => write_part(at, parts[at]))
-    if place == "after --" { words.insert(words.size - 1, "--") }
-    result = run_command(words.join(" "))
-    if parts.count(part => part == :limit) > 1 {
-      expect result == refusal(2, [repeat_message("--limit")])
-    } else if unclear is some(name) {
-      expect result == refusal(2, [unclear_message(name)])
-    } else {
-      listed = entries_in(result.stdout).map(entry => "{entry}")
-      expect listed == wanted.map(at => "10.0.{at}.0/32")
-      expect result.exit_code == if wanted.is_empty() { 2 } else { 0 }
-    }
-  })
-}
-
 test "a list that can't be written exits with 3" with scenarios {
   with_tool(() => {
     process = start_command("hosts -n 1")
@@ -879,12 +564,6 @@ fn write_files(hosts: [Host]) -> Text {
   }
 
   (wanted + forbidden).join(" ")
-}
-
-fn entries_in(report: Str) -> List<Net> {
-  report.lines().filter(line => not line.starts_with("#")).map(line => {
-    addr.parse_net(line.cut(' ').0) else panic("a line that isn't a comment is an entry")
-  })
 }
 
 fn Host.is_under(self, entries: [Net]) -> Bool {
