@@ -25,12 +25,7 @@ test "the first text that isn't an address or a prefix is refused" {
     ("10.0.3.0/24 # note", "isn't an address or a prefix"),
     ("10.0.3.0\n10.0.3.1", "isn't an address or a prefix"),
   )
-  _ = parse_prefixes(["::2", text, "ten"]) catch bad {
-    expect bad == BadPrefix { text, reason }
-    return
-  }
-
-  expect false
+  expect parse_prefixes(["::2", text, "ten"]) fails BadPrefix { text, reason }
 }
 
 table Token | written: Str {

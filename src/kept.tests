@@ -11,12 +11,8 @@ test "the lowest two prefixes that overlap are refused" {
     ("10.0.2.0/24 10.0.2.0/23", "10.0.2.0/24 10.0.2.0/23"),
     ("::1 ::/0 10.0.3.255 10.0.2.0/23 10.0.2.0/23", "10.0.2.0/23 10.0.3.255/32"),
   )
-  _ = kept_of(given) catch Overlap { first, second } {
-    expect "{first} {second}" == named
-    return
-  }
-
-  expect false
+  [first, second] = prefixes_of(named) else panic("two are named")
+  expect kept_of(given) fails Overlap { first, second }
 }
 
 test "a region touches the prefixes that it shares an address with" {

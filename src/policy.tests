@@ -18,32 +18,25 @@ test "the lowest blocked address is named, with the lowest forbidden one in its 
     ("::1 10.0.2.7", "::2 10.0.1.0-10.0.2.3", "10.0.2.7 10.0.2.0"),
     ("::1 10.0.2.7", "0:ff:: 10.0.3.0", "::1 0:ff::"),
   )
-  ends = spans_of(named)
-  _ = policy_of(wanted, forbidden, "8-24") catch Blocked(blocked) {
-    expect blocked == Blocked { wanted: ends[0].start, forbidden: ends[1].start }
-    return
-  }
-
-  expect false
+  [address, neighbor] = spans_of(named).map(span => span.start) else panic("two are named")
+  expect policy_of(wanted, forbidden, "8-24") fails Blocked { wanted: address, forbidden: neighbor }
 }
 
-test "the lowest kept prefix that no list may have is named" {
+fn policy_keeping(keep: Str) -> Policy {
+  policy_of("10.0.0.7", "10.0.2.9 10.0.2.1 ::/0", "8-24", keep)
+}
+
+test "the lowest unkeepable prefix is named, with its lowest forbidden address" {
   (keep, named, lowest_forbidden) = each(
     ("10.0.3.0/25 10.0.2.0/24 10.0.0.0/24", "10.0.2.0/24", "10.0.2.1"),
-    ("10.0.2.0/24 10.0.1.0/25", "10.0.1.0/25", ""),
-    ("10.0.2.0/25", "10.0.2.0/25", ""),
     ("10.0.0.0/24 2001::/16", "2001::/16", "2001::"),
   )
+  (prefix, address) = (prefixes_of(named)[0], spans_of(lowest_forbidden)[0].start)
+  expect policy_keeping(keep) fails Unkeepable.holds_forbidden(prefix, address)
+}
+
+test "a kept prefix whose length isn't allowed is named for that, whatever it holds" {
+  (keep, named) = each(("10.0.2.0/24 10.0.1.0/25", "10.0.1.0/25"), ("10.0.2.0/25", "10.0.2.0/25"))
   prefix = prefixes_of(named)[0]
-  expected: Unkeepable = match spans_of(lowest_forbidden).first() {
-    some(span) => :holds_forbidden(prefix, span.start)
-    none => :bad_length(prefix)
-  }
-
-  _ = policy_of("10.0.0.7", "10.0.2.9 10.0.2.1 ::/0", "8-24", keep) catch Unkeepable(found) {
-    expect found == expected
-    return
-  }
-
-  expect false
+  expect policy_keeping(keep) fails Unkeepable.bad_length(prefix)
 }
